@@ -1,0 +1,88 @@
+// One cell's glaze, and the few ways in which that can change.
+import ./mixture { Amount, Degrees, Ingredient, Mixture, capacity, ingredient_count }
+
+// One unit of crystal is two of zinc and one of silica.
+pub const crystal_recipe: Mixture = [1, 0, 0, 0, 2, 0, 0, 0, 0, 0, 0]
+
+// Each of a cell's neighbors asks for its melting point at every step, so it's kept here.
+pub type Cell {
+  pub readonly glaze: Mixture,
+  pub readonly crystal: Amount,
+  pub readonly melts_at: Degrees,
+}
+  claim @melts_at == mixture.melting_point(@glaze)
+
+pub fn Cell.new(glaze: Mixture, crystal: Amount = 0) -> Cell {
+  Cell { glaze, crystal, melts_at: mixture.melting_point(glaze) }
+}
+
+pub fn Cell.is_molten(self, temperature: Degrees) -> Bool {
+  claim result == (temperature >= mixture.melting_point(@glaze))
+
+  temperature >= @melts_at
+}
+
+// How much of an ingredient the cell has, in its glaze and its crystal together.
+pub spec fn Cell.holds(self, i: Int) -> Int {
+  require 0 <= i < ingredient_count
+
+  Int(@glaze[i]) + Int(@crystal) * crystal_recipe[i]
+}
+
+// The cell with more glaze brushed on. One that has no room for all of it takes none, so that the
+// recipe isn't changed.
+pub fn Cell.coated(self, coat: Mixture) -> Cell {
+  spec has_room = every i in 0..ingredient_count { @glaze[i] + coat[i] <= capacity }
+
+  claim every i in 0..ingredient_count {
+    result.holds(i) == @holds(i) + (if has_room { coat[i] } else { 0 })
+  }
+
+  var glaze = @glaze
+  for i in 0..ingredient_count {
+    if @glaze[i] > capacity - coat[i] { return self }
+    glaze[i] = @glaze[i] + coat[i]
+  }
+
+  Cell(glaze, crystal: @crystal)
+}
+
+// A share of a cell's glaze is counted in parts of `whole`.
+pub const whole = 16_384
+
+// What `from` gives to a neighbor when it's asked for a share of its glaze. It's never more than a
+// quarter of what one has or of what the other has room for, so all four sides can give and take at
+// once. `rounding` is from 0 up to `whole`, and varies so that even a trace can move.
+pub fn parcel(from: Cell, to: Cell, share: i32, rounding: i32, temperature: Degrees) -> Mixture {
+  claim every i in 0..ingredient_count {
+    4 * result[i] <= from.glaze[i] and 4 * result[i] <= capacity - to.glaze[i]
+  }
+
+  claim if not from.is_molten(temperature) { result == mixture.nothing }
+
+  var given = mixture.nothing
+  if share <= 0 or not from.is_molten(temperature) { return given }
+  for i in 0..ingredient_count {
+    asked = (from.glaze[i] * min(share, whole / 4) + rounding.clamp(0, whole - 1)) / whole
+    given[i] = min(asked, min(from.glaze[i], capacity - to.glaze[i]) / 4)
+  }
+
+  given
+}
+
+// Turns glaze into up to `units` of crystal, or dissolves crystal if that's negative.
+pub fn Cell.crystallized(self, units: i32, temperature: Degrees) -> Cell {
+  claim every i in 0..ingredient_count { result.holds(i) == @holds(i) }
+  claim if not @is_molten(temperature) { identical(result, self) }
+
+  if units == 0 or not @is_molten(temperature) { return self }
+  (zinc, silica) = (@glaze[Int(Ingredient.zinc)], @glaze[Int(Ingredient.silica)])
+  most_grown = min(capacity - @crystal, min(zinc / 2, silica))
+  most_dissolved = min(@crystal, min((capacity - zinc) / 2, capacity - silica))
+  grown = units.clamp(-most_dissolved, most_grown)
+
+  var glaze = @glaze
+  glaze[Int(Ingredient.zinc)] = zinc - 2 * grown
+  glaze[Int(Ingredient.silica)] = silica - grown
+  Cell(glaze, crystal: @crystal + grown)
+}
