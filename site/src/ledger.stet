@@ -1,0 +1,189 @@
+// The glaze in every cell of the tile and the shelf. Other modules say how they'd like it to move,
+// in floats if they please, but only this one moves it. So its rules hold whatever they ask for.
+import gpu
+import ./cell { Cell, parcel }
+import ./mixture { Degrees, Mixture, ingredient_count }
+
+// What one cell is asked to do in one step: give a share of its glaze to each side, and then grow
+// this much crystal.
+pub data Plan {
+  left: i32 = 0,
+  right: i32 = 0,
+  up: i32 = 0,
+  down: i32 = 0,
+  rounding: i32 = 0,
+  growth: i32 = 0,
+}
+
+pub type Span = Int where 1 <= it <= 4096
+
+// The cells come in rows from the top. Each step works out the new cells from the old, so the two
+// buffers take turns.
+pub type Ledger {
+  pub readonly width: Span,
+  pub readonly cells: gpu.Buffer<Cell>,
+  spare: gpu.Buffer<Cell>,
+} where cells.size == spare.size
+
+pub fn Ledger.new(width: Span, height: Span) -> Ledger {
+  bare = gpu.Buffer.filled_by(width * height, _ => Cell(mixture.nothing))
+  Ledger { width, cells: bare, spare: bare }
+}
+
+// Brushes one coat on each cell.
+pub fn Ledger.add(edit self, coats: gpu.Buffer<Mixture>) {
+  require coats.size == @cells.size
+  claim @cells.size == old @cells.size
+  claim every k, cell in (old @cells).items() {
+    identical(@cells.items()[k], cell.coated(coats.items()[k]))
+  }
+
+  @cells.each((k, edit cell) => { cell = cell.coated(coats.items()[k]) })
+}
+
+// Carries out as much of every cell's plan as the rules allow.
+pub fn Ledger.step(edit self, plans: gpu.Buffer<Plan>, temperature: Degrees) {
+  require plans.size == @cells.size
+  claim @cells.size == old @cells.size
+
+  // Every ingredient is conserved.
+  claim every i in 0..ingredient_count {
+    total(@cells.items(), i) == total((old @cells).items(), i)
+  }
+
+  // An unmelted cell loses nothing.
+  claim every k, cell in (old @cells).items() {
+    if temperature < mixture.melting_point(cell.glaze) {
+      every i in 0..ingredient_count { @cells.items()[k].holds(i) >= cell.holds(i) }
+    }
+  }
+
+  width = @width
+  @spare.each((k, edit next) => {
+    next = Step { cells: @cells.items(), plans: plans.items(), width, temperature }.cell_after(k)
+  })
+
+  spec step = Step { cells: @cells.items(), plans: plans.items(), width, temperature }
+  prove every k in 0..@cells.size { identical(@spare.items()[k], step.cell_after(k)) }
+  prove every i in 0..ingredient_count { total(@spare.items(), i) == total(@cells.items(), i) } by {
+    conserves(step, @spare.items(), i)
+  }
+
+  swap(edit @cells, edit @spare)
+}
+
+// How much of an ingredient there is in all the cells, as glaze or as crystal.
+pub spec fn total(cells: [Cell], i: Int) -> Int {
+  require 0 <= i < ingredient_count
+
+  cells.sum(cell => cell.holds(i))
+}
+
+// ## One step
+
+data Step { cells: [Cell], plans: [Plan], width: Span, temperature: Degrees }
+  where plans.size == cells.size
+
+type Axis = across | down
+
+// The two parcels that cross the edge between a cell and the one to its right or below it.
+data Crossing { forward: Mixture = mixture.nothing, back: Mixture = mixture.nothing }
+
+fn Step.stride(self, axis: Axis) -> Span {
+  if axis == :across { 1 } else { @width }
+}
+
+// The cells on both sides of an edge call this, so what one gives is just what the other gets.
+fn Step.crossing(self, first: Int, axis: Axis) -> Crossing {
+  if first < 0 or first >= @cells.size - @stride(axis) { return Crossing {} }
+  second = first + @stride(axis)
+  (forward, back) = match axis {
+    :across => (@plans[first].right, @plans[second].left)
+    :down => (@plans[first].down, @plans[second].up)
+  }
+
+  rounding = @plans[first].rounding
+  Crossing {
+    forward: parcel(@cells[first], @cells[second], forward, rounding, @temperature),
+    back: parcel(@cells[second], @cells[first], back, rounding, @temperature),
+  }
+}
+
+fn Step.cell_after(self, k: Size) -> Cell {
+  require k < @cells.size
+  claim every i in 0..ingredient_count {
+    result.holds(i) == @cells[k].holds(i) + @gain(k, :across, i) + @gain(k, :down, i)
+  }
+
+  claim if not @cells[k].is_molten(@temperature) {
+    every i in 0..ingredient_count { result.holds(i) >= @cells[k].holds(i) }
+  }
+
+  (left, right) = (@crossing(k - 1, :across), @crossing(k, :across))
+  (above, below) = (@crossing(k - @width, :down), @crossing(k, :down))
+  var glaze = @cells[k].glaze
+  for i in 0..ingredient_count {
+    given = left.back[i] + right.forward[i] + above.back[i] + below.forward[i]
+    received = left.forward[i] + right.back[i] + above.forward[i] + below.back[i]
+    glaze[i] = @cells[k].glaze[i] - given + received
+  }
+
+  Cell(glaze, crystal: @cells[k].crystal).crystallized(@plans[k].growth, @temperature)
+}
+
+// ## Why a step conserves every ingredient
+// A cell gains what crosses the edge before it, and loses what crosses the edge after it. So in a
+// sum over all the cells, every edge is counted once each way.
+
+spec fn Step.flow(self, first: Int, axis: Axis, i: Int) -> Int {
+  require 0 <= i < ingredient_count
+
+  @crossing(first, axis).forward[i] - @crossing(first, axis).back[i]
+}
+
+spec fn Step.gain(self, k: Size, axis: Axis, i: Int) -> Int {
+  require 0 <= i < ingredient_count
+
+  @flow(k - @stride(axis), axis, i) - @flow(k, axis, i)
+}
+
+// All that flows on from the first `count` cells.
+spec fn Step.outflow(self, count: Int, axis: Axis, i: Int) -> Int {
+  require 0 <= i < ingredient_count
+  decreases count
+
+  if count <= 0 { 0 } else { @outflow(count - 1, axis, i) + @flow(count - 1, axis, i) }
+}
+
+proof fn nothing_leaves_the_end(step: Step, count: Int, axis: Axis, i: Int) {
+  require 0 <= i < ingredient_count, count >= step.cells.size - step.stride(axis)
+  claim step.outflow(count, axis, i) == step.outflow(step.cells.size - step.stride(axis), axis, i)
+  decreases count - step.cells.size + step.stride(axis)
+
+  if count > step.cells.size - step.stride(axis) {
+    nothing_leaves_the_end(step, count - 1, axis, i)
+  }
+}
+
+proof fn conserves(step: Step, after: [Cell], i: Int) {
+  require 0 <= i < ingredient_count, after.size == step.cells.size
+  require every k in 0..after.size { identical(after[k], step.cell_after(k)) }
+
+  claim total(after, i) == total(step.cells, i)
+
+  prove every k, cell in after {
+    cell.holds(i) == step.cells[k].holds(i) + step.gain(k, :across, i) + step.gain(k, :down, i)
+  }
+
+  prove every n in 0..=after.size {
+    total(after[..n], i)
+      == total(step.cells[..n], i)
+        + step.outflow(n - 1, :across, i)
+        - step.outflow(n, :across, i)
+        + step.outflow(n - step.width, :down, i)
+        - step.outflow(n, :down, i)
+  }
+
+  nothing_leaves_the_end(step, after.size, :across, i)
+  nothing_leaves_the_end(step, after.size, :down, i)
+}
