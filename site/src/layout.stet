@@ -1,0 +1,28 @@
+// Where things are. Every place and length is measured in cells, with y running down.
+//
+// The tile stands on two pegs, above the shelf. One grid covers them all: the tile's rows come
+// first, then those of the gap that drips fall through, and then the shelf's.
+import shading { Camera2d, Vec2, vec2 }
+
+pub const columns = 240
+pub const rows = 264
+
+// The shelf is wider than the tile, so that puddles can spread past its sides.
+pub const tile_left = 16
+pub const tile_right = 224
+pub const tile_foot = 214
+pub const shelf_row = 240
+
+pub fn is_on_tile(x: Int, y: Int) -> Bool { tile_left <= x < tile_right and 0 <= y < tile_foot }
+
+// Cells are numbered in rows from the top.
+pub fn index_of(x: Int, y: Int) -> Size { y.clamp(0, rows - 1) * columns + x.clamp(0, columns - 1) }
+
+pub fn center_of(x: Int, y: Int) -> Vec2 { vec2(F32(x) + 0.5, F32(y) + 0.5) }
+
+// The smallest view that has the tile and the shelf in it. `aspect` is its width over its height.
+pub fn camera(aspect: F32) -> Camera2d {
+  height = max(300, 256 / aspect)
+  size = vec2(height * aspect, height)
+  Camera2d { top_left: vec2(columns / 2, 127) - size / 2, size }
+}
