@@ -1,0 +1,57 @@
+// The kiln, which follows a curve one tick at a time and then cools to the room's temperature.
+import ./curve { Curve, Heat, Tick, last_tick, room_temperature }
+import ./mixture { lowest_melting_point }
+
+// The most that the temperature changes in a tick, however steep the curve is.
+const fastest_change = 4
+
+// Nothing melts in a cool kiln, so its clock runs this many times as fast.
+const cool_speed = 2
+
+pub type Stage = idle | firing | cooling
+
+pub type Kiln {
+  pub readonly stage: Stage = :idle,
+  pub readonly tick: Tick = 0,
+  pub readonly temperature: Heat = room_temperature,
+  pub readonly is_warming: Bool = false,
+}
+  // The tile is never handed back while it's hot.
+  claim if @stage == :idle { @temperature == room_temperature }
+
+pub fn Kiln.new() -> Kiln { Kiln {} }
+
+pub fn Kiln.light(edit self) {
+  if @stage == :idle { (@stage, @tick) = (:firing, 0) }
+}
+
+// Gives up the rest of the curve.
+pub fn Kiln.switch_off(edit self) {
+  if @stage == :firing { @stage = :cooling }
+}
+
+pub fn Kiln.can_melt(self) -> Bool { @temperature >= lowest_melting_point }
+
+pub fn Kiln.advance(edit self, curve: Curve) {
+  // Every firing ends, even if its curve is redrawn along the way.
+  claim @stage == :idle or @work_left() < (old self).work_left()
+
+  if @stage == :idle { return }
+  speed = if @can_melt() { 1 } else { cool_speed }
+  if @stage == :firing {
+    @tick = min(@tick + speed, last_tick)
+    if @tick == last_tick { @stage = :cooling }
+  }
+
+  goal = if @stage == :firing { curve.at(@tick) } else { room_temperature }
+  if goal != @temperature { @is_warming = goal > @temperature }
+  @temperature += (goal - @temperature).clamp(-fastest_change * speed, fastest_change * speed)
+  if @stage == :cooling and @temperature == room_temperature { @stage = :idle }
+}
+
+// A number that's never negative, and that each tick brings down.
+spec fn Kiln.work_left(self) -> Int {
+  claim result >= 0
+
+  if @stage == :firing { curve.hottest + 1 + last_tick - @tick } else { @temperature }
+}
