@@ -1,9 +1,6 @@
 // What color a mixture is.
 import shading { Rgb, rgb }
-import ./brush { coat_bulk }
 import ./mixture { Ingredient, Mixture }
-
-pub fn depth_of(glaze: Mixture) -> F32 { F32(mixture.bulk(glaze)) / coat_bulk }
 
 fn percent(glaze: Mixture, ingredient: Ingredient) -> F32 {
   F32(mixture.amount(glaze, ingredient)) * 100 / F32(max(mixture.bulk(glaze), 1))

@@ -1,19 +1,50 @@
 // The tile and its shelf, with all that has been done to them.
+import gpu
+import graphics { Grid }
+import shading { random }
 import ./brush { Brush, Dab }
 import ./cell { Cell }
-import ./layout
-import ./ledger { Ledger }
-import ./optics
+import ./film { Film }
+import ./flow
+import ./layout { columns, rows }
+import ./ledger { Ledger, Plan }
+import ./mixture { Degrees }
 
-pub type Tile { pub readonly ledger: Ledger }
+pub type Tile {
+  pub readonly ledger: Ledger,
+  pub readonly films: Grid<Film>,
+  plans: gpu.Buffer<Plan>,
+  ticks: u32 = 0,
+}
 
-pub fn Tile.new() -> Tile { Tile { ledger: Ledger(layout.columns, layout.rows) } }
+pub fn Tile.new() -> Tile {
+  Tile {
+    ledger: Ledger(columns, rows),
+    films: Grid.filled(columns, rows, Film {}),
+    plans: gpu.Buffer.filled_by(columns * rows, _ => Plan {}),
+  }
+}
 
 pub fn Tile.cell_at(self, x: Int, y: Int) -> Cell { @ledger.cells.items()[layout.index_of(x, y)] }
 
-pub fn Tile.depth_at(self, x: Int, y: Int) -> F32 { optics.depth_of(@cell_at(x, y).glaze) }
+pub fn Tile.depth_at(self, x: Int, y: Int) -> F32 { @films.at(x, y).depth }
 
 pub fn Tile.paint(edit self, edit bristles: Brush, dab: Dab) {
   bristles.touch(dab)
   @ledger.add(bristles.coats)
+  @films.cells.each((k, edit layer) => layer.cover(@ledger.cells.items()[k]))
+}
+
+// One tick in the kiln.
+pub fn Tile.fire(edit self, temperature: Degrees) {
+  @ticks = @ticks +% 1
+  seed = @ticks *% u32(columns * rows)
+  @films.cells.each((k, edit layer) => layer.heat(@ledger.cells.items()[k], temperature))
+  @plans.each((k, edit plan) => {
+    plan = flow.plan(@films, k % columns, k / columns)
+    luck = random(seed +% u32.wrap(k))
+    plan.rounding = i32((luck * cell.whole).to_int_clamped(0, cell.whole - 1))
+  })
+
+  @ledger.step(@plans, temperature)
 }

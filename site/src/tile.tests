@@ -26,3 +26,40 @@ test "lingering adds nothing, but a second stroke adds a coat" {
   tile.paint(edit bristles, band(:cobalt, 2, 100))
   expect bulk_at(tile, 120, 100) > first + 13_000
 }
+
+fn spot(glaze: Glaze, stroke: i32, x: F32, y: F32) -> Dab {
+  Dab { glaze, stroke, from: vec2(x, y), to: vec2(x, y), radius: 16 }
+}
+
+fn painted(dabs: [Dab]) -> Tile {
+  var tile = Tile(), bristles = Brush()
+  for dab in dabs { tile.paint(edit bristles, dab) }
+  tile
+}
+
+fn hold(edit tile: Tile, temperature: Degrees, ticks: Int) {
+  for _ in 0..ticks { tile.fire(temperature) }
+}
+
+// The lowest row with much glaze in it, within twenty columns of x.
+fn lowest_glaze(tile: Tile, x: Int) -> Int {
+  for y in reverse 0..rows {
+    for column in x - 20..x + 20 {
+      if tile.depth_at(column, y) > 0.3 { return y }
+    }
+  }
+
+  0
+}
+
+test "two stiff glazes stay put, even in two coats, but run where they overlap" {
+  set_time_limit(3m)
+  var tile = painted([
+    spot(:cobalt, 1, 50, 40), spot(:cobalt, 2, 50, 40),
+    spot(:oatmeal, 3, 120, 40), spot(:oatmeal, 4, 120, 40),
+    spot(:cobalt, 5, 190, 40), spot(:oatmeal, 6, 190, 40),
+  ])
+  hold(edit tile, 1200, 600)
+  expect lowest_glaze(tile, 50) < 60 and lowest_glaze(tile, 120) < 60
+  expect lowest_glaze(tile, 190) > 68
+}

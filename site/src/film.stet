@@ -1,0 +1,47 @@
+// The glaze in one cell, seen as a thin layer of liquid. None of this is a substance, so it can be
+// in floats.
+import shading { exp, saturate, smoothstep }
+import ./brush { coat_bulk }
+import ./cell { Cell }
+import ./mixture { Degrees, Mixture }
+
+// `depth` is in coats, and `fluidity` is 0 unless the cell is molten. `fused` goes from 0 for a
+// powder to 1 for a glass. `travel` is about how many cells' worth of glaze has slid through.
+pub data Film { depth: F32 = 0, fluidity: F32 = 0, fused: F32 = 0, travel: F32 = 0 }
+
+// A melt is e times as fluid for each this many degrees above its melting point.
+const degrees_to_thin: F32 = 55
+
+// This much glaze clings to the clay, and never slides.
+pub const clinging_depth: F32 = 0.3
+
+const fastest_slide: F32 = 0.16
+
+pub fn depth_of(glaze: Mixture) -> F32 { F32(mixture.bulk(glaze)) / coat_bulk }
+
+pub fn Film.heat(edit self, cell: Cell, temperature: Degrees) {
+  excess = F32(temperature) - F32(cell.melts_at)
+  @depth = depth_of(cell.glaze)
+  @fluidity = smoothstep(0, 40, excess) * exp(excess / degrees_to_thin)
+  @fused = saturate(@fused + @fluidity * 0.006)
+  @travel += @speed()
+}
+
+// Fresh powder hides the glass that's under it.
+pub fn Film.cover(edit self, cell: Cell) {
+  depth = depth_of(cell.glaze)
+  if depth > @depth {
+    bare = saturate(1 - (depth - @depth) * 3)
+    (@fused, @travel) = (@fused * bare, @travel * bare)
+  }
+
+  @depth = depth
+}
+
+// How far the layer slides in a tick, in cells. As with any film on a wall, twice the depth runs
+// four times as fast.
+pub fn Film.speed(self) -> F32 {
+  free = max(@depth - clinging_depth, 0)
+  speed = @fluidity * free * free * 0.00055
+  speed / (1 + speed / fastest_slide)
+}
