@@ -30,6 +30,17 @@ h2 { margin: 0; font: 600 11px var(--font-sans); letter-spacing: 0.09em; text-tr
 .size { display: flex; align-items: center; gap: 12px; white-space: nowrap; font-weight: 400; }
 .size input { flex: 1; }
 
+.pyrometer { position: absolute; top: 10px; right: 16px; margin: 0; font: 30px var(--font-heading); font-variant-numeric: tabular-nums; color: #ffe9c9; text-shadow: 0 1px 8px #000; pointer-events: none; }
+.graph { width: 100%; touch-action: none; user-select: none; cursor: crosshair; }
+.graph text { font-size: 9px; fill: var(--muted-foreground); }
+.graph .rule { stroke: #ffffff14; }
+.graph .area { fill: #e0853c22; }
+.graph .curve { fill: none; stroke: #f29a4e; stroke-width: 2; stroke-linejoin: round; }
+.graph line.now { stroke: #ffe9c966; }
+.graph circle.now { fill: #ffe9c9; }
+.segmented { display: flex; width: 100%; }
+.segmented button { flex: auto; padding-inline: 6px; }
+
 @media (max-width: 760px) {
   main { grid-template: min(116vw, 62dvh) minmax(0, 1fr) / minmax(0, 1fr); }
   aside { border-left: 0; }

@@ -1,5 +1,7 @@
 // The page: the kiln on one side, and the bench with its controls on the other.
 import browser
+import widgets/tooltips
+import ./firing { Firing }
 import ./jars { Jars }
 import ./studio
 
@@ -15,11 +17,14 @@ view Page() {
         on.pointerup={studio.lift()}
         on.pointercancel={studio.lift()}
       ></canvas>
+      if not studio.is_cold { <p class="pyrometer">"{studio.kiln.temperature}°"</p> }
       if studio.has_gpu == false { <p class="caption">"This page needs WebGPU."</p> }
     </div>
     <aside>
       <h1>"Where Two Glazes Meet"</h1>
       <Jars/>
+      <Firing/>
     </aside>
+    <tooltips.Tooltips/>
   </main>
 }

@@ -1,5 +1,5 @@
-import test_tabs { css, open_tab }
-import ./helpers { color_at, drag, open_studio }
+import test_tabs { css, open_tab, role, wait }
+import ./helpers { color_at, cool, drag, draw_curve, fire_fast, look, open_studio }
 
 with test_tabs
 
@@ -15,7 +15,9 @@ test "the jars say where each would melt over the chosen one" {
 }
 
 test "the tile stands on pegs above a pale shelf, in front of a dark wall" {
+  set_time_limit(3m)
   tab = open_studio()
+  look(tab)
   (body, wall) = (color_at(tab, 120, 100), color_at(tab, 0, 100))
   expect body.r > 170 and body.r > body.b + 30 and wall.r < 110
   expect color_at(tab, 120, 250).b > 140
@@ -23,11 +25,46 @@ test "the tile stands on pegs above a pale shelf, in front of a dark wall" {
 }
 
 test "a drag leaves chalky glaze under the brush, and nowhere else" {
+  set_time_limit(3m)
   tab = open_studio()
+  look(tab)
   bare = color_at(tab, 120, 150)
   tab.click("Deep Cobalt")
   drag(tab, (40, 60), (200, 60))
+  look(tab)
   coat = color_at(tab, 120, 60)
   expect coat.b > coat.r + 30 and coat.r > 100
   expect color_at(tab, 120, 150) == bare
+}
+
+test "dragging on the graph redraws the curve, and a ready-made one replaces it" {
+  tab = open_tab("/")
+  expect tab.attribute("Slow cool", "aria-pressed") == "true"
+  draw_curve(tab, (150.0, 6.0), (200.0, 56.0))
+  expect tab.is_visible(role(:img, "The firing curve, which peaks at 1320°. Drag to redraw it."))
+  expect tab.attribute("Slow cool", "aria-pressed") == "false"
+  tab.click("Quick")
+  expect tab.is_visible(role(:img, "The firing curve, which peaks at 1235°. Drag to redraw it."))
+}
+
+test "a firing makes the kiln glow, turns powder to glass, and runs an overlap" {
+  set_time_limit(5m)
+  tab = open_studio()
+  drag(tab, (40, 40), (200, 40))
+  tab.click("Moss Ash")
+  drag(tab, (150, 40), (200, 40))
+  fire_fast(tab)
+  wait(4s)
+  look(tab)
+  wall = color_at(tab, 0, 100)
+  expect tab.texts(css(".pyrometer")) == ["1278°"] and wall.r > wall.b * 2
+
+  // A hot tile can't be brushed.
+  drag(tab, (40, 180), (80, 180))
+  cool(tab)
+  look(tab)
+  (glass, run) = (color_at(tab, 80, 40), color_at(tab, 175, 74))
+  expect glass.r < 90 and glass.b > 130
+  expect run.r < 110 and color_at(tab, 80, 74).r > 170 and color_at(tab, 60, 180).r > 170
+  expect not tab.is_visible(css(".pyrometer")) and tab.is_visible("Fire")
 }

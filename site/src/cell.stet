@@ -48,7 +48,8 @@ pub fn Cell.coated(self, coat: Mixture) -> Cell {
 }
 
 // A share of a cell's glaze is counted in parts of `whole`.
-pub const whole = 16_384
+const whole_bits = 14
+pub const whole = 1 << whole_bits
 
 // What `from` gives to a neighbor when it's asked for a share of its glaze. It's never more than a
 // quarter of what one has or of what the other has room for, so all four sides can give and take at
@@ -63,8 +64,8 @@ pub fn parcel(from: Cell, to: Cell, share: i32, rounding: i32, temperature: Degr
   var given = mixture.nothing
   if share <= 0 or not from.is_molten(temperature) { return given }
   for i in 0..ingredient_count {
-    asked = (from.glaze[i] * min(share, whole / 4) + rounding.clamp(0, whole - 1)) / whole
-    given[i] = min(asked, min(from.glaze[i], capacity - to.glaze[i]) / 4)
+    asked = (from.glaze[i] * min(share, whole / 4) + rounding.clamp(0, whole - 1)) >> whole_bits
+    given[i] = min(asked, min(from.glaze[i], capacity - to.glaze[i]) >> 2)
   }
 
   given

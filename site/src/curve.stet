@@ -45,6 +45,11 @@ pub fn Curve.at(self, tick: Tick) -> Heat {
   before + (after - before) * (tick % ticks_per_point) / ticks_per_point
 }
 
+// Whether the kiln has nothing left to do.
+pub fn Curve.is_over(self, tick: Tick) -> Bool {
+  tick == last_tick or @points[tick / ticks_per_point..].all(heat => heat == room_temperature)
+}
+
 pub table Preset | label: Str     | note: Str {
   slow_cool      | "Slow cool"    | "A short peak, and then a long cooling that grows crystals."
   quick          | "Quick"        | "Straight up and down, for glossy streaks and no crystals."
@@ -52,7 +57,9 @@ pub table Preset | label: Str     | note: Str {
   rings          | "Rings"        | "Each rise and fall leaves a ring in the crystals."
 }
 
-pub table corners(preset: Preset) -> List<(Point, Heat)> {
+pub fn Preset.curve(self) -> Curve { Curve.through(corners(self)) }
+
+table corners(preset: Preset) -> List<(Point, Heat)> {
   :slow_cool => [(5, 900), (11, 1225), (19, 1225), (23, 1105), (42, 1010), (48, 20)]
   :quick     => [(5, 900), (11, 1235), (20, 1235), (23, 800), (28, 20)]
   :hot       => [(5, 900), (12, 1290), (32, 1290), (41, 950), (48, 20)]

@@ -9,3 +9,9 @@ test "the temperature goes straight from one point to the next" {
   ramp = Curve.through([(1, 1020), (48, 80)])
   expect ramp.at(0) == 20 and ramp.at(ticks_per_point / 2) == 520 and ramp.at(last_tick) == 80
 }
+
+test "a curve is over once the rest of it is cold" {
+  spike = Curve.through([(5, 20), (6, 1200), (7, 20)])
+  expect not spike.is_over(0) and not spike.is_over(7 * ticks_per_point - 1)
+  expect spike.is_over(7 * ticks_per_point)
+}

@@ -13,7 +13,7 @@ pub data Film { depth: F32 = 0, fluidity: F32 = 0, fused: F32 = 0, travel: F32 =
 const degrees_to_thin: F32 = 55
 
 // This much glaze clings to the clay, and never slides.
-pub const clinging_depth: F32 = 0.3
+pub const clinging_depth: F32 = 0.6
 
 const fastest_slide: F32 = 0.16
 
@@ -42,6 +42,6 @@ pub fn Film.cover(edit self, cell: Cell) {
 // four times as fast.
 pub fn Film.speed(self) -> F32 {
   free = max(@depth - clinging_depth, 0)
-  speed = @fluidity * free * free * 0.00055
+  speed = @fluidity * free * free * 0.0003
   speed / (1 + speed / fastest_slide)
 }

@@ -7,11 +7,11 @@ import ./layout
 import ./ledger { Plan }
 
 // How hard a difference in level, and one in curvature, push on the glaze, compared with gravity.
-const leveling: F32 = 0.55
-const tension: F32 = 1.1
+const leveling: F32 = 0.3
+const tension: F32 = 0.7
 
 // Those two would overshoot and ring if they moved glaze any faster than this.
-const calmest_mobility: F32 = 0.02
+const calmest_mobility: F32 = 0.03
 
 pub fn plan(films: Grid<Film>, x: Int, y: Int) -> Plan {
   if films.at(x, y).fluidity == 0 or films.at(x, y).depth == 0 { return Plan {} }
@@ -27,8 +27,10 @@ pub fn plan(films: Grid<Film>, x: Int, y: Int) -> Plan {
 // Surface tension squeezes a bump and fills a dent, which rounds the tip of each run.
 fn pressure(films: Grid<Film>, x: Int, y: Int) -> F32 {
   depth = films.at(x, y).depth
-  around = depth_or(films, x - 1, y, depth) + depth_or(films, x + 1, y, depth)
-    + depth_or(films, x, y - 1, depth) + depth_or(films, x, y + 1, depth)
+  around = depth_or(films, x - 1, y, depth)
+    + depth_or(films, x + 1, y, depth)
+    + depth_or(films, x, y - 1, depth)
+    + depth_or(films, x, y + 1, depth)
   depth * leveling + (depth * 4 - around) * tension
 }
 
@@ -46,10 +48,14 @@ fn share(films: Grid<Film>, x: Int, y: Int, dx: Int, dy: Int, own_pressure: F32)
   to_share((slid * wetting(from, to, x, y) + traded(from, to)) / from.depth)
 }
 
-fn to_share(fraction: F32) -> i32 { i32((fraction * cell.whole).round().to_int_clamped(0, cell.whole)) }
+fn to_share(fraction: F32) -> i32 {
+  i32((fraction * cell.whole).round().to_int_clamped(0, cell.whole))
+}
 
 // The clay has a faint upright grain, so some lanes run faster than others.
-fn slipperiness(x: Int, y: Int) -> F32 { 0.55 + noise(layout.center_of(x, y) * vec2(0.21, 0.012)) * 0.9 }
+fn slipperiness(x: Int, y: Int) -> F32 {
+  0.2 + noise(layout.center_of(x, y) * vec2(0.27, 0.012)).powi(2) * 2.6
+}
 
 // Glaze slides freely onto a melt, but has to build up a bead before it moves onto anything dry. So
 // a wide front breaks into runs, each of which drains the glaze beside it.

@@ -6,12 +6,21 @@ pub fn open_studio() -> BrowserTab {
   tab = open_blank_tab()
   tab.add_gpu()
   tab.resize(840, 450)
+  tab.set_frame_rate(10)
+  tab.set_gpu_drawing(false)
   tab.visit("/")
-  wait(50ms)
+  wait(300ms)
   tab
 }
 
 fn to_pixels(x: Int, y: Int) -> (F64, F64) { (F64(x + 40) * 1.5, F64(y + 23) * 1.5) }
+
+// Drawing in software is slow, so it's only turned on for a look.
+pub fn look(tab: BrowserTab) {
+  tab.set_gpu_drawing(true)
+  wait(200ms)
+  tab.set_gpu_drawing(false)
+}
 
 pub fn color_at(tab: BrowserTab, x: Int, y: Int) -> TestColor {
   (across, down) = to_pixels(x, y)
@@ -28,5 +37,24 @@ pub fn drag(tab: BrowserTab, from: (Int, Int), to: (Int, Int)) {
   tab.pointer_down()
   point_at(tab, to.0, to.1)
   tab.pointer_up()
-  wait(50ms)
+  wait(100ms)
+}
+
+// Draws a line on the graph, between places in its viewBox.
+pub fn draw_curve(tab: BrowserTab, from: (F64, F64), to: (F64, F64)) {
+  tab.point_at(css(".graph"), from.0, from.1)
+  tab.pointer_down()
+  tab.point_at(css(".graph"), to.0, to.1)
+  tab.pointer_up()
+}
+
+// Lights the kiln on a curve that goes straight to 1278°, which keeps a test short.
+pub fn fire_fast(tab: BrowserTab) {
+  draw_curve(tab, (35.0, 16.0), (315.0, 16.0))
+  tab.click("Fire")
+}
+
+pub fn cool(tab: BrowserTab) {
+  tab.click("Switch off")
+  wait(2500ms)
 }

@@ -40,7 +40,7 @@ pub fn Kiln.advance(edit self, curve: Curve) {
   speed = if @can_melt() { 1 } else { cool_speed }
   if @stage == :firing {
     @tick = min(@tick + speed, last_tick)
-    if @tick == last_tick { @stage = :cooling }
+    if curve.is_over(@tick) { @stage = :cooling }
   }
 
   goal = if @stage == :firing { curve.at(@tick) } else { room_temperature }

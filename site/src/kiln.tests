@@ -13,7 +13,7 @@ fn finish(edit kiln: Kiln, plan: Curve) -> List<Heat> {
 
 test "each preset's firing reaches the peak of its curve, and ends cold" {
   for preset in Preset.all {
-    plan = Curve.through(curve.corners(preset))
+    plan = preset.curve()
     var kiln = Kiln()
     kiln.light()
     seen = finish(edit kiln, plan)
