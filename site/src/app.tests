@@ -68,3 +68,21 @@ test "a firing makes the kiln glow, turns powder to glass, and runs an overlap" 
   expect run.r < 110 and color_at(tab, 80, 74).r > 170 and color_at(tab, 60, 180).r > 170
   expect not tab.is_visible(css(".pyrometer")) and tab.is_visible("Fire")
 }
+
+test "runny glaze at the foot hangs in a thread, and makes a puddle on the shelf" {
+  set_time_limit(5m)
+  tab = open_studio()
+  drag(tab, (100, 194), (140, 194))
+  drag(tab, (100, 194), (140, 194))
+  tab.click("Honey Clear")
+  drag(tab, (100, 194), (140, 194))
+  fire_fast(tab)
+  wait(6s)
+  cool(tab)
+  look(tab)
+
+  // There's a spout in column 123, and the next are eight or more columns away.
+  (thread, puddle) = (color_at(tab, 123, 222), color_at(tab, 128, 243))
+  expect thread.b > thread.r + 40 and color_at(tab, 129, 222).b < 60
+  expect puddle.b > puddle.r + 40 and color_at(tab, 190, 243).r > 120
+}

@@ -1,12 +1,13 @@
 // Shades the face of the tile: bare clay, powder and glass.
 import shading { Rgb, Vec2, exp, mix, noise, rgb, saturate, smoothstep, vec2 }
+import ./layout
 import ./light { Light, normal_of }
 import ./maps { Maps, Sample }
 import ./optics { transmit }
 import ./room
 
 pub fn color_at(at: Vec2, maps: Maps, light: Light) -> Rgb {
-  glaze = maps.at(at)
+  glaze = maps.at(vec2(at.x, min(at.y, layout.tile_foot - 2)))
   grit = noise(at * 1.7)
   clay = rgb(0.66, 0.54, 0.41) * (0.93 + grit * 0.12)
   cover = smoothstep(0.08, mix(0.5, 0.2, glaze.fused), glaze.depth + (grit - 0.5) * 0.06)

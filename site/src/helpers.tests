@@ -13,7 +13,7 @@ pub fn open_studio() -> BrowserTab {
   tab
 }
 
-fn to_pixels(x: Int, y: Int) -> (F64, F64) { (F64(x + 40) * 1.5, F64(y + 23) * 1.5) }
+fn to_pixels(x: Int, y: Int) -> (F64, F64) { ((F64(x) + 40.5) * 1.5, (F64(y) + 23.5) * 1.5) }
 
 // Drawing in software is slow, so it's only turned on for a look.
 pub fn look(tab: BrowserTab) {

@@ -15,6 +15,22 @@ pub const shelf_row = 240
 
 pub fn is_on_tile(x: Int, y: Int) -> Bool { tile_left <= x < tile_right and 0 <= y < tile_foot }
 
+// Glaze that reaches the tile's foot runs along it to the nearest low point, and drips from there.
+// This is that point's column.
+pub fn spout_near(x: Int) -> Int {
+  lane = (x.clamp(32, 207) - 32) / 16
+  36 + lane * 16 + lane * 5 % 9
+}
+
+// Glaze can't enter a cell that's `nowhere`.
+pub type Zone = tile | drip | shelf | nowhere
+
+pub fn zone_of(x: Int, y: Int) -> Zone {
+  if is_on_tile(x, y) { return :tile }
+  if tile_foot <= y < shelf_row and x == spout_near(x) { return :drip }
+  if shelf_row <= y < rows and 0 <= x < columns { :shelf } else { :nowhere }
+}
+
 // Cells are numbered in rows from the top.
 pub fn index_of(x: Int, y: Int) -> Size { y.clamp(0, rows - 1) * columns + x.clamp(0, columns - 1) }
 

@@ -22,18 +22,30 @@ pub data Sample {
 pub fn Maps.of(tile: Tile, edit frame: Frame) -> Maps {
   formats: List<graphics.Format> = [:rgba16_float, :rgba16_float, :rgba16_float]
   drawn = frame.render_to_textures(columns, rows, formats, (edit pass) => {
-    pass.fill_with_output(:replace, pixel => survey(tile, pixel.column(), pixel.row()))
+    pass.fill_with_output(
+      :replace,
+      pixel => survey(tile, column_shown(pixel.column(), pixel.row()), pixel.row()),
+    )
   })
 
   Maps { tints: drawn[0], veils: drawn[1], shapes: drawn[2] }
 }
 
+// A drip is just one cell wide, so the empty cells beside it show it too.
+fn column_shown(x: Int, y: Int) -> Int {
+  if layout.tile_foot <= y < layout.shelf_row { layout.spout_near(x) } else { x }
+}
+
 fn survey(tile: Tile, x: Int, y: Int) -> Output {
   layer = tile.films.at(x, y)
   look = optics.look_of(tile.cell_at(x, y).glaze, layer.fused)
+  (above, below) = (
+    if y == layout.shelf_row { y } else { y - 1 },
+    if y + 1 == layout.tile_foot { y } else { y + 1 },
+  )
   slope = vec2(
     tile.depth_at(x + 1, y) - tile.depth_at(x - 1, y),
-    tile.depth_at(x, y + 1) - tile.depth_at(x, y - 1),
+    tile.depth_at(x, below) - tile.depth_at(x, above),
   ) / 2
   Output {
     color: look.tint.opaque() * layer.depth,
@@ -41,6 +53,8 @@ fn survey(tile: Tile, x: Int, y: Int) -> Output {
     third: rgba(slope.x, slope.y, layer.fused * layer.depth, min(layer.travel, 100) * layer.depth),
   }
 }
+
+pub fn Maps.depth_at(self, at: Vec2) -> F32 { max(@tints.sample(at / vec2(columns, rows)).a, 0) }
 
 pub fn Maps.at(self, at: Vec2) -> Sample {
   (tint, veil, shape) = (smooth(@tints, at), smooth(@veils, at), smooth(@shapes, at))

@@ -2,6 +2,7 @@
 import browser
 import graphics { Frame }
 import shading { Camera2d, Rgb, Vec2, black, tanh }
+import ./drips
 import ./face
 import ./light { Light }
 import ./maps { Maps }
@@ -21,7 +22,10 @@ pub fn draw(canvas: HTMLCanvasElement, tile: Tile, camera: Camera2d, lean: Vec2,
 fn color_at(at: Vec2, maps: Maps, light: Light) -> Rgb {
   on_tile = light.coverage(room.distance_to_tile(at))
   var color = black
-  if on_tile < 1 { color = room.add_pegs(room.color_at(at, light), at, light) }
+  if on_tile < 1 {
+    color = room.add_pegs(drips.add_puddles(room.color_at(at, light), at, maps, light), at, light)
+  }
+
   if on_tile > 0 { color = color.mix(face.color_at(at, maps, light), on_tile) }
-  color
+  drips.add_threads(color, at, maps, light)
 }

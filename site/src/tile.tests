@@ -63,3 +63,38 @@ test "two stiff glazes stay put, even in two coats, but run where they overlap" 
   expect lowest_glaze(tile, 50) < 60 and lowest_glaze(tile, 120) < 60
   expect lowest_glaze(tile, 190) > 68
 }
+
+// How much of each ingredient these rows hold.
+fn totals(tile: Tile, from: Int, to: Int) -> List<Int> {
+  cells = tile.ledger.cells.items()[from * columns..to * columns]
+  List.filled_by(mixture.ingredient_count, i => {
+    cells.sum(it => Int(it.glaze[i]) + Int(it.crystal) * cell.crystal_recipe[i])
+  })
+}
+
+test "glaze that runs off the foot drips onto the shelf, and none of it is lost" {
+  set_time_limit(3m)
+  var tile =
+    painted([spot(:lagoon, 1, 120, 198), spot(:ash, 2, 120, 198), spot(:clear, 3, 120, 198)])
+  brushed = totals(tile, 0, rows)
+  hold(edit tile, 1300, 500)
+  expect totals(tile, 0, rows) == brushed
+  expect totals(tile, layout.shelf_row, rows).sum() > brushed.sum() / 10
+  for y in 0..rows {
+    for x in 0..columns {
+      expect layout.zone_of(x, y) != :nowhere or bulk_at(tile, x, y) == 0
+    }
+  }
+}
+
+test "a run dissolves the unmelted glaze that it crosses, which elsewhere stays as it was" {
+  set_time_limit(3m)
+  var tile = painted([
+    band(:garnet, 1, 70), spot(:clear, 2, 120, 40), spot(:clear, 3, 120, 40),
+    spot(:clear, 4, 120, 36),
+  ])
+  (aside, crossed) = (tile.cell_at(40, 66), tile.cell_at(120, 60))
+  hold(edit tile, 1130, 700)
+  expect not crossed.is_molten(1130) and tile.cell_at(120, 60).is_molten(1130)
+  expect tile.cell_at(40, 66) == aside
+}

@@ -1,0 +1,65 @@
+// Draws the glaze that has left the face of the tile: the bead along its foot, the threads that
+// hang from that, and the puddles on the shelf.
+import shading { Rgb, Vec2, abs, noise, saturate, smoothstep, vec2 }
+import ./face
+import ./layout { shelf_row, tile_foot, tile_left, tile_right }
+import ./light { Light, normal_of }
+import ./maps { Maps, Sample }
+
+// The shelf is seen from a low angle, so its rows look this tall.
+const foreshortening: F32 = 0.42
+
+// The shelf's rows count outward from the line where drips land, so each is drawn both in front of
+// that line and behind it.
+pub fn add_puddles(behind: Rgb, at: Vec2, maps: Maps, light: Light) -> Rgb {
+  outward = abs(at.y - shelf_row) / foreshortening
+  if outward > layout.rows - shelf_row or not (0 < at.x < layout.columns) { return behind }
+  place = vec2(at.x + noise(at * vec2(0.1, 0.2)) * 2 - 1, shelf_row + max(outward, 2))
+  glaze = maps.at(place)
+  side = ((at.y - shelf_row) * 0.8).clamp(-1, 1)
+  normal = normal_of(glaze.slope * vec2(1.2, side * 1.2) + vec2(0, 0.12))
+  color = light.on(plain_color(glaze), normal) + light.reflection(normal, at)
+  stain = 1 - smoothstep(0, 0.25, glaze.depth) * 0.45
+  (behind * stain).mix(color, smoothstep(0.18, 0.32, glaze.depth))
+}
+
+pub fn add_threads(behind: Rgb, at: Vec2, maps: Maps, light: Light) -> Rgb {
+  if not (tile_foot - 4 < at.y < shelf_row + 3 and tile_left < at.x < tile_right) { return behind }
+  distance = outline(at, maps)
+  if distance > 1 { return behind }
+
+  // The glass is round, so it turns away from the viewer toward its outline.
+  outward = vec2(outline(at + vec2(0.2, 0), maps), outline(at + vec2(0, 0.2), maps)) - distance
+  normal = normal_of(outward * (-9 * smoothstep(-2.2, 0.2, distance).powi(2)))
+  is_thread = at.y > tile_foot - 2 and abs(at.x - spout_at(at.x)) < 3
+  row = if is_thread { at.y.clamp(tile_foot + 1, shelf_row - 2) } else { tile_foot - 2 }
+  body = plain_color(maps.at(vec2(at.x, row)))
+  color = light.on(body, normal) + light.reflection(normal, at)
+  behind.mix(color, light.coverage(distance) * smoothstep(tile_foot - 4, tile_foot - 0.5, at.y))
+}
+
+// Away from the face, glaze is too deep or too narrow to show any streaks.
+fn plain_color(glaze: Sample) -> Rgb { face.body_color(Sample { ..glaze, travel: 0 }, Vec2.zero()) }
+
+// The distance to the hanging glass, which is negative inside it.
+fn outline(at: Vec2, maps: Maps) -> F32 {
+  from_corner = min(at.x - tile_left, tile_right - at.x)
+  depth = min(maps.depth_at(vec2(at.x, tile_foot - 1.5)), 6)
+  sag = depth * 0.7 * smoothstep(0, 14, from_corner) - 1 - smoothstep(1.8, 0.8, depth) * 5
+  bead = at.y - tile_foot - sag
+
+  // A thread is a string of balls, each as large as the glaze in its row.
+  var thread: F32 = 9
+  for k in -4..=4 {
+    center = vec2(spout_at(at.x), (at.y + F32(k) * 0.6).clamp(tile_foot + 0.5, shelf_row - 0.5))
+    radius = min(maps.depth_at(center), 8).sqrt() * 1.4 - 0.95
+    thread = min(thread, (at - center).length() - radius + smoothstep(0, -0.3, radius) * 9)
+  }
+
+  // They flow into each other with no corner.
+  min(bead, thread) - saturate(1 - abs(bead - thread) / 4).powi(2)
+}
+
+fn spout_at(x: F32) -> F32 {
+  F32(layout.spout_near(x.to_int_clamped(0, layout.columns))) + 0.5
+}
