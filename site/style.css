@@ -34,6 +34,8 @@ h2 { margin: 0; font: 600 11px var(--font-sans); letter-spacing: 0.09em; text-tr
 .graph { width: 100%; touch-action: none; user-select: none; cursor: crosshair; }
 .graph text { font-size: 9px; fill: var(--muted-foreground); }
 .graph .rule { stroke: #ffffff14; }
+.graph rect.window { fill: #9cc4ff16; }
+.graph text.window { fill: #a9c6ee; }
 .graph .area { fill: #e0853c22; }
 .graph .curve { fill: none; stroke: #f29a4e; stroke-width: 2; stroke-linejoin: round; }
 .graph line.now { stroke: #ffe9c966; }

@@ -86,3 +86,24 @@ test "runny glaze at the foot hangs in a thread, and makes a puddle on the shelf
   expect thread.b > thread.r + 40 and color_at(tab, 129, 222).b < 60
   expect puddle.b > puddle.r + 40 and color_at(tab, 190, 243).r > 120
 }
+
+test "a long hold in the crystals' range grows pale crystals on blue glass" {
+  set_time_limit(5m)
+  tab = open_studio()
+  tab.type("Brush size", "48")
+  drag(tab, (20, 100), (220, 100))
+  tab.click("Zinc Frost")
+  drag(tab, (20, 100), (220, 100))
+  draw_curve(tab, (35.0, 63.0), (315.0, 63.0))
+  tab.click("Fire")
+  wait(9s)
+  cool(tab)
+  look(tab)
+
+  var greens = List<Int>()
+  for y in 80..130 by 8 {
+    for x in 40..200 by 8 { greens.push(color_at(tab, x, y).g) }
+  }
+
+  expect greens.count(green => green > 160) >= 3 and greens.count(green => green < 130) > 50
+}

@@ -31,9 +31,9 @@ pub fn add_threads(behind: Rgb, at: Vec2, maps: Maps, light: Light) -> Rgb {
   // The glass is round, so it turns away from the viewer toward its outline.
   outward = vec2(outline(at + vec2(0.2, 0), maps), outline(at + vec2(0, 0.2), maps)) - distance
   normal = normal_of(outward * (-9 * smoothstep(-2.2, 0.2, distance).powi(2)))
-  is_thread = at.y > tile_foot - 2 and abs(at.x - spout_at(at.x)) < 3
-  row = if is_thread { at.y.clamp(tile_foot + 1, shelf_row - 2) } else { tile_foot - 2 }
-  body = plain_color(maps.at(vec2(at.x, row)))
+  thread = maps.at(vec2(at.x, (at.y - 3).clamp(tile_foot + 0.5, shelf_row - 2)))
+  in_thread = smoothstep(tile_foot, tile_foot + 6, at.y) * smoothstep(0.5, 1, thread.depth)
+  body = plain_color(maps.at(vec2(at.x, tile_foot - 2))).mix(plain_color(thread), in_thread)
   color = light.on(body, normal) + light.reflection(normal, at)
   behind.mix(color, light.coverage(distance) * smoothstep(tile_foot - 4, tile_foot - 0.5, at.y))
 }

@@ -1,21 +1,23 @@
 // Shades the face of the tile: bare clay, powder and glass.
 import shading { Rgb, Vec2, exp, mix, noise, rgb, saturate, smoothstep, vec2 }
+import ./frost
 import ./layout
 import ./light { Light, normal_of }
 import ./maps { Maps, Sample }
 import ./optics { transmit }
 import ./room
+import ./tile { Tile }
 
-pub fn color_at(at: Vec2, maps: Maps, light: Light) -> Rgb {
+pub fn color_at(at: Vec2, tile: Tile, maps: Maps, light: Light) -> Rgb {
   glaze = maps.at(vec2(at.x, min(at.y, layout.tile_foot - 2)))
   grit = noise(at * 1.7)
-  clay = rgb(0.66, 0.54, 0.41) * (0.93 + grit * 0.12)
+  clay = rgb(0.56, 0.39, 0.25) * (0.93 + grit * 0.12)
   cover = smoothstep(0.08, mix(0.5, 0.2, glaze.fused), glaze.depth + (grit - 0.5) * 0.06)
 
   // Vapor from a melt toasts the clay just beyond its edge.
   toasted =
     clay * rgb(1, 1, 1).mix(rgb(0.8, 0.5, 0.3), smoothstep(0, 0.1, glaze.depth) * glaze.fused)
-  color = toasted.mix(body_color(glaze, at), cover)
+  color = toasted.mix(frost.add_crystals(body_color(glaze, at), glaze, at, tile, light), cover)
 
   slope = glaze.slope * 0.9 + edge_slope(at) + ripples(at) * 0.035
   normal = normal_of(slope)

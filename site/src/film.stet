@@ -2,12 +2,13 @@
 // in floats.
 import shading { exp, saturate, smoothstep }
 import ./brush { coat_bulk }
-import ./cell { Cell }
-import ./mixture { Degrees, Mixture }
+import ./cell { Cell, crystal_recipe }
+import ./mixture { Degrees }
 
 // `depth` is in coats, and `fluidity` is 0 unless the cell is molten. `fused` goes from 0 for a
-// powder to 1 for a glass. `travel` is about how many cells' worth of glaze has slid through.
-pub data Film { depth: F32 = 0, fluidity: F32 = 0, fused: F32 = 0, travel: F32 = 0 }
+// powder to 1 for a glass. `travel` is about how many cells' worth of glaze has slid through, and
+// `solid` is the part of the depth that has turned to crystal.
+pub data Film { depth: F32 = 0, fluidity: F32 = 0, fused: F32 = 0, travel: F32 = 0, solid: F32 = 0 }
 
 // A melt is e times as fluid for each this many degrees above its melting point.
 const degrees_to_thin: F32 = 55
@@ -17,11 +18,18 @@ pub const clinging_depth: F32 = 0.6
 
 const fastest_slide: F32 = 0.16
 
-pub fn depth_of(glaze: Mixture) -> F32 { F32(mixture.bulk(glaze)) / coat_bulk }
+fn crystal_depth(cell: Cell) -> F32 {
+  F32(cell.crystal) * F32(mixture.bulk(crystal_recipe)) / coat_bulk
+}
+
+fn depth_of(cell: Cell) -> F32 {
+  F32(mixture.bulk(cell.glaze)) / coat_bulk + crystal_depth(cell)
+}
 
 pub fn Film.heat(edit self, cell: Cell, temperature: Degrees) {
   excess = F32(temperature) - F32(cell.melts_at)
-  @depth = depth_of(cell.glaze)
+  @depth = depth_of(cell)
+  @solid = crystal_depth(cell) / max(@depth, 0.01)
   @fluidity = smoothstep(0, 40, excess) * exp(excess / degrees_to_thin)
   @fused = saturate(@fused + @fluidity * 0.006)
   @travel += @speed()
@@ -29,7 +37,7 @@ pub fn Film.heat(edit self, cell: Cell, temperature: Degrees) {
 
 // Fresh powder hides the glass that's under it.
 pub fn Film.cover(edit self, cell: Cell) {
-  depth = depth_of(cell.glaze)
+  depth = depth_of(cell)
   if depth > @depth {
     bare = saturate(1 - (depth - @depth) * 3)
     (@fused, @travel) = (@fused * bare, @travel * bare)
@@ -39,9 +47,9 @@ pub fn Film.cover(edit self, cell: Cell) {
 }
 
 // How far the layer slides in a tick, in cells. As with any film on a wall, twice the depth runs
-// four times as fast.
+// four times as fast. A crystal holds it back.
 pub fn Film.speed(self) -> F32 {
   free = max(@depth - clinging_depth, 0)
-  speed = @fluidity * free * free * 0.0003
+  speed = @fluidity * free * free * 0.0003 / (1 + @solid * 60)
   speed / (1 + speed / fastest_slide)
 }

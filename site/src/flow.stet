@@ -98,7 +98,9 @@ fn slipperiness(zone: Zone, at: Vec2) -> F32 {
 }
 
 // Two melts send each other equal amounts, which mingles them and leaves their depths alone. An
-// unmelted neighbor sends nothing back, so the melt soaks into it until it dissolves.
+// unmelted neighbor sends nothing back, so the melt soaks into it until it dissolves. A growing
+// crystal draws on the glaze around it, so there the trade is brisker.
 fn traded(from: Film, to: Film) -> F32 {
-  min((from.fluidity + to.fluidity).sqrt() * 0.00022, 0.004) * min(from.depth, to.depth)
+  rate = min((from.fluidity + to.fluidity).sqrt() * 0.00022, 0.004)
+  rate * (1 + smoothstep(0, 0.05, from.solid + to.solid) * 5) * min(from.depth, to.depth)
 }

@@ -14,7 +14,6 @@ pub type Kiln {
   pub readonly stage: Stage = :idle,
   pub readonly tick: Tick = 0,
   pub readonly temperature: Heat = room_temperature,
-  pub readonly is_warming: Bool = false,
 }
   // The tile is never handed back while it's hot.
   claim if @stage == :idle { @temperature == room_temperature }
@@ -44,7 +43,6 @@ pub fn Kiln.advance(edit self, curve: Curve) {
   }
 
   goal = if @stage == :firing { curve.at(@tick) } else { room_temperature }
-  if goal != @temperature { @is_warming = goal > @temperature }
   @temperature += (goal - @temperature).clamp(-fastest_change * speed, fastest_change * speed)
   if @stage == :cooling and @temperature == room_temperature { @stage = :idle }
 }

@@ -10,10 +10,10 @@ pub data Look { tint: Rgb, veil: Rgb, haze: F32 }
 pub fn look_of(glaze: Mixture, fused: F32) -> Look {
   tint = glass_tint(glaze)
   (opal, stony) = (opalescence(glaze), stoniness(glaze))
-  cream = percent(glaze, :rutile).powi(2) * 0.02
+  cream = smoothstep(4, 10, percent(glaze, :rutile)).powi(2) * 2
   haze = opal + stony + cream + 0.001
   veil = (
-    opal_blue * opal * transmit(tint * 0.05) + rgb(0.8, 0.8, 0.76) * stony * transmit(tint * 0.6)
+    opal_blue * opal * transmit(tint * 0.1) + rgb(0.8, 0.8, 0.76) * stony * transmit(tint * 0.6)
       + rgb(0.85, 0.72, 0.46) * cream * transmit(tint * 0.1)
   ) / haze
   Look {
@@ -26,7 +26,7 @@ pub fn look_of(glaze: Mixture, fused: F32) -> Look {
 // The light that gets through.
 pub fn transmit(tint: Rgb) -> Rgb { (tint * -1).map(exp) }
 
-const opal_blue = rgb(0.3, 0.55, 0.9)
+const opal_blue = rgb(0.3, 0.6, 1)
 
 fn percent(glaze: Mixture, ingredient: Ingredient) -> F32 {
   F32(mixture.amount(glaze, ingredient)) * 100 / F32(max(mixture.bulk(glaze), 1))
@@ -46,7 +46,7 @@ fn glass_tint(glaze: Mixture) -> Rgb {
 // Rutile and boron turn a glass milky blue, but only once it has plenty of silica.
 fn opalescence(glaze: Mixture) -> F32 {
   smoothstep(1.5, 7, percent(glaze, :rutile)) * smoothstep(1, 5, percent(glaze, :boron))
-    * smoothstep(27, 44, percent(glaze, :silica)) * 0.4
+    * smoothstep(27, 44, percent(glaze, :silica)) * 0.55
 }
 
 // Melting agents that the glass can't take up leave it opaque, like stone.

@@ -15,17 +15,20 @@ pub fn draw(canvas: HTMLCanvasElement, tile: Tile, camera: Camera2d, lean: Vec2,
   maps = Maps.of(tile, edit frame)
   frame.render_to_screen(black, (edit pass) => {
     pass.camera = camera
-    pass.fill(pixel => color_at(pixel.position_2d(), maps, light).map(tanh))
+    pass.fill(pixel => color_at(pixel.position_2d(), tile, maps, light).map(tanh))
   })
 }
 
-fn color_at(at: Vec2, maps: Maps, light: Light) -> Rgb {
+fn color_at(at: Vec2, tile: Tile, maps: Maps, light: Light) -> Rgb {
   on_tile = light.coverage(room.distance_to_tile(at))
   var color = black
   if on_tile < 1 {
     color = room.add_pegs(drips.add_puddles(room.color_at(at, light), at, maps, light), at, light)
   }
 
-  if on_tile > 0 { color = color.mix(face.color_at(at, maps, light), on_tile) }
+  if on_tile > 0 {
+    color = color.mix(face.color_at(at, tile, maps, light), on_tile)
+  }
+
   drips.add_threads(color, at, maps, light)
 }

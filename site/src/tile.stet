@@ -4,6 +4,7 @@ import graphics { Grid }
 import shading { random }
 import ./brush { Brush, Dab }
 import ./cell { Cell }
+import ./crystals { Bloom }
 import ./film { Film }
 import ./flow
 import ./layout { columns, rows }
@@ -13,14 +14,19 @@ import ./mixture { Degrees }
 pub type Tile {
   pub readonly ledger: Ledger,
   pub readonly films: Grid<Film>,
+  pub readonly blooms: Grid<Bloom>,
+  spare_blooms: Grid<Bloom>,
   plans: gpu.Buffer<Plan>,
   ticks: u32 = 0,
 }
 
 pub fn Tile.new() -> Tile {
+  blooms = Grid.filled(columns, rows, Bloom {})
   Tile {
     ledger: Ledger(columns, rows),
     films: Grid.filled(columns, rows, Film {}),
+    blooms,
+    spare_blooms: blooms,
     plans: gpu.Buffer.filled_by(columns * rows, _ => Plan {}),
   }
 }
@@ -46,5 +52,23 @@ pub fn Tile.fire(edit self, temperature: Degrees) {
     plan.rounding = i32((luck * cell.whole).to_int_clamped(0, cell.whole - 1))
   })
 
+  if @ticks % crystals.ticks_per_turn == 0 { @plan_crystals(temperature, seed) }
   @ledger.step(@plans, temperature)
+}
+
+fn Tile.plan_crystals(edit self, temperature: Degrees, seed: u32) {
+  @spare_blooms.update((x, y, edit bloom) => {
+    k = layout.index_of(x, y)
+    here = @ledger.cells.items()[k]
+    vigor = crystals.vigor(here, @films.at(x, y), temperature)
+    bloom = crystals.spread(@blooms, x, y, vigor, temperature, random(~seed +% u32.wrap(k)))
+    if temperature > crystals.warmest and here.crystal == 0 { bloom = Bloom {} }
+  })
+
+  swap(edit @blooms, edit @spare_blooms)
+  @plans.each((k, edit plan) => {
+    (x, y) = (k % columns, k / columns)
+    is_covered = @blooms.at(x, y).lead(layout.center_of(x, y)) >= 0
+    plan.growth = crystals.growth(@ledger.cells.items()[k], is_covered, temperature)
+  })
 }

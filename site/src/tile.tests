@@ -98,3 +98,39 @@ test "a run dissolves the unmelted glaze that it crosses, which elsewhere stays 
   expect not crossed.is_molten(1130) and tile.cell_at(120, 60).is_molten(1130)
   expect tile.cell_at(40, 66) == aside
 }
+
+fn crystal_in(tile: Tile, from: Int, to: Int) -> Int {
+  tile.ledger.cells.items()[from * columns..to * columns].sum(it => Int(it.crystal))
+}
+
+// Rows 0 to 100 have Zinc Frost over Deep Cobalt. Below them, each is by itself.
+fn frosted() -> Tile {
+  painted([
+    band(:cobalt, 1, 20), band(:frost, 2, 20), band(:cobalt, 3, 62), band(:frost, 4, 62),
+    band(:cobalt, 5, 130), band(:frost, 6, 180),
+  ])
+}
+
+test "slow cooling grows crystals from an overlap's zinc, and heat dissolves them again" {
+  set_time_limit(3m)
+  var tile = frosted()
+  brushed = totals(tile, 0, rows)
+  hold(edit tile, 1200, 80)
+  expect crystal_in(tile, 0, rows) == 0
+
+  hold(edit tile, 1070, 480)
+  expect crystal_in(tile, 0, 100) > 100_000 and crystal_in(tile, 100, rows) == 0
+  expect totals(tile, 0, rows) == brushed
+
+  hold(edit tile, 1220, 280)
+  expect crystal_in(tile, 0, rows) == 0
+  expect tile.blooms.cells.items().all(bloom => bloom.radius == 0)
+}
+
+test "fast cooling leaves next to no crystal" {
+  set_time_limit(3m)
+  var tile = frosted()
+  hold(edit tile, 1200, 80)
+  for drop in 0..80 { tile.fire(i32(1200 - drop * 4)) }
+  expect crystal_in(tile, 0, rows) < 5000
+}
