@@ -16,6 +16,9 @@ h2 { margin: 0; font: 600 11px var(--font-sans); letter-spacing: 0.09em; text-tr
 .note { min-height: 2.8em; margin: 0; font-size: 13px; line-height: 1.4; color: var(--muted-foreground); }
 .note strong { color: var(--foreground); }
 
+.tiles { --gap: 4px; flex-wrap: nowrap; }
+.tiles button { flex: auto; padding-inline: 4px; }
+
 .jars { display: grid; grid-template-columns: repeat(4, 1fr); gap: 2px; margin-inline: -6px; }
 .jar { display: grid; justify-items: center; gap: 1px; padding: 6px 0 4px; border-radius: 8px; font-size: 12px; line-height: 1.25; white-space: nowrap; }
 .jar:hover { background: var(--muted); }

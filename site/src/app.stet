@@ -4,6 +4,7 @@ import widgets/tooltips
 import ./firing { Firing }
 import ./jars { Jars }
 import ./studio
+import ./tiles { Tiles }
 
 view Page() {
   <main class="dark">
@@ -22,6 +23,7 @@ view Page() {
     </div>
     <aside>
       <h1>"Where Two Glazes Meet"</h1>
+      <Tiles/>
       <Jars/>
       <Firing/>
     </aside>

@@ -107,3 +107,16 @@ test "a long hold in the crystals' range grows pale crystals on blue glass" {
 
   expect greens.count(green => green > 160) >= 3 and greens.count(green => green < 130) > 50
 }
+
+test "a new tile is bare, and shows its carving" {
+  set_time_limit(3m)
+  tab = open_studio()
+  drag(tab, (40, 125), (200, 125))
+  tab.click("Ripples")
+  look(tab)
+
+  // The lamp is above, so a groove's upper wall is in shade and its lower one is lit.
+  (flat, upper, lower) = (color_at(tab, 120, 125), color_at(tab, 120, 131), color_at(tab, 120, 135))
+  expect flat.r > flat.b + 30
+  expect upper.r + 10 < flat.r < lower.r
+}

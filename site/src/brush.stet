@@ -2,6 +2,7 @@
 import gpu
 import graphics { Grid }
 import shading { Vec2, noise, random, saturate, smoothstep, vec2 }
+import ./carving { Carving }
 import ./glazes { Glaze }
 import ./layout
 import ./mixture { Ingredient, Mixture }
@@ -27,10 +28,18 @@ pub fn Brush.new() -> Brush {
 
 // Fills `coats` with what the dab leaves. A stroke only tops up its own coat, so it's the same
 // however slowly the pointer moves.
-pub fn Brush.touch(edit self, dab: Dab) {
+pub fn Brush.touch(edit self, dab: Dab, carving: Carving) {
   @marks.update((x, y, edit mark) => {
     before = if mark.stroke == dab.stroke { mark.depth } else { 0 }
-    depth = if layout.is_on_tile(x, y) { dab.depth_at(layout.center_of(x, y)) } else { 0 }
+    at = layout.center_of(x, y)
+
+    // Wet glaze gathers in the grooves.
+    depth = if layout.is_on_tile(x, y) {
+      dab.depth_at(at) * (1 + carving.hollow(at) * 0.7)
+    } else {
+      0
+    }
+
     mark = Mark { stroke: dab.stroke, depth: max(before, depth), added: max(depth - before, 0) }
   })
 

@@ -19,7 +19,7 @@ pub fn color_at(at: Vec2, tile: Tile, maps: Maps, light: Light) -> Rgb {
     clay * rgb(1, 1, 1).mix(rgb(0.8, 0.5, 0.3), smoothstep(0, 0.1, glaze.depth) * glaze.fused)
   color = toasted.mix(frost.add_crystals(body_color(glaze, at), glaze, at, tile, light), cover)
 
-  slope = glaze.slope * 0.9 + edge_slope(at) + ripples(at) * 0.035
+  slope = glaze.slope * 0.8 + tile.carving.slope(at) * 1.15 + edge_slope(at) + ripples(at) * 0.035
   normal = normal_of(slope)
   shine = cover * glaze.fused.powi(2)
   light.on(color, normal_of(slope * (1 - shine * 0.5))) + light.reflection(normal, at) * shine

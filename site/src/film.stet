@@ -1,20 +1,29 @@
 // The glaze in one cell, seen as a thin layer of liquid. None of this is a substance, so it can be
 // in floats.
-import shading { exp, saturate, smoothstep }
+import shading { exp, mix, saturate, smoothstep }
 import ./brush { coat_bulk }
 import ./cell { Cell, crystal_recipe }
 import ./mixture { Degrees }
 
 // `depth` is in coats, and `fluidity` is 0 unless the cell is molten. `fused` goes from 0 for a
 // powder to 1 for a glass. `travel` is about how many cells' worth of glaze has slid through, and
-// `solid` is the part of the depth that has turned to crystal.
-pub data Film { depth: F32 = 0, fluidity: F32 = 0, fused: F32 = 0, travel: F32 = 0, solid: F32 = 0 }
+// `solid` is the part of the depth that has turned to crystal. `hollow` is how far the clay under
+// it is cut away, from 0 to 1.
+pub data Film {
+  depth: F32 = 0,
+  fluidity: F32 = 0,
+  fused: F32 = 0,
+  travel: F32 = 0,
+  solid: F32 = 0,
+  hollow: F32 = 0,
+}
 
 // A melt is e times as fluid for each this many degrees above its melting point.
 const degrees_to_thin: F32 = 55
 
-// This much glaze clings to the clay, and never slides.
-pub const clinging_depth: F32 = 0.6
+// This much glaze clings to the clay, and never slides. A groove holds more.
+const clinging_depth: F32 = 0.6
+const pooling_depth: F32 = 2.1
 
 const fastest_slide: F32 = 0.16
 
@@ -49,7 +58,7 @@ pub fn Film.cover(edit self, cell: Cell) {
 // How far the layer slides in a tick, in cells. As with any film on a wall, twice the depth runs
 // four times as fast. A crystal holds it back.
 pub fn Film.speed(self) -> F32 {
-  free = max(@depth - clinging_depth, 0)
+  free = max(@depth - mix(clinging_depth, pooling_depth, @hollow), 0)
   speed = @fluidity * free * free * 0.0003 / (1 + @solid * 60)
   speed / (1 + speed / fastest_slide)
 }

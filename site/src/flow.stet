@@ -12,6 +12,9 @@ const leveling: F32 = 0.3
 const tension: F32 = 0.7
 const shelf_leveling: F32 = 5
 
+// How hard a groove pulls glaze in, and so steers it.
+const grooving: F32 = 1.6
+
 // Those would overshoot and ring if they moved glaze any faster than this.
 const calmest_mobility: F32 = 0.03
 
@@ -85,7 +88,7 @@ fn pressure(films: Grid<Film>, zone: Zone, x: Int, y: Int) -> F32 {
     + depth_or(films, x + 1, y, depth)
     + depth_or(films, x, y - 1, depth)
     + depth_or(films, x, y + 1, depth)
-  depth * leveling + (depth * 4 - around) * tension
+  depth * leveling - films.at(x, y).hollow * grooving + (depth * 4 - around) * tension
 }
 
 fn depth_or(films: Grid<Film>, x: Int, y: Int, past_edge: F32) -> F32 {

@@ -4,6 +4,7 @@ import gpu
 import graphics
 import shading { Vec2, vec2 }
 import ./brush { Brush, Dab }
+import ./carving { Carving }
 import ./curve { Curve, Heat, Point, Preset }
 import ./glazes { Glaze }
 import ./kiln { Kiln }
@@ -28,8 +29,10 @@ var pointer: Vec2? = none
 var is_brushing = false
 var stroke: i32 = 0
 
-// The dabs that the tile hasn't been given yet.
-var dabs: List<Dab> = []
+// The tile lives on the GPU, so only `play` has it. Handlers leave these for it to do.
+type Job = paint(Dab) | replace_tile(Carving)
+
+var jobs: List<Job> = []
 
 pub fn show_on(canvas: HTMLCanvasElement) { @screen = canvas }
 
@@ -40,6 +43,11 @@ pub fn choose_radius(radius: Int) { @brush_radius = radius }
 pub fn choose_curve(chosen: Curve) { @plan = chosen }
 
 pub fn redraw_curve(from: (Point, Heat), to: (Point, Heat)) { @plan.draw_line(from, to) }
+
+pub fn take_tile(carving: Carving) {
+  @kiln = Kiln()
+  @jobs.push(:replace_tile(carving))
+}
 
 pub fn fire() { @kiln.light() }
 
@@ -58,7 +66,13 @@ pub fn move(event: PointerEvent) {
   at = camera.top_left + vec2(F32(event.x) / width, F32(event.y) / height) * camera.size
   if @is_brushing and @is_cold {
     radius = F32(@brush_radius)
-    @dabs.push(Dab { glaze: @glaze, stroke: @stroke, from: @pointer else at, to: at, radius })
+    @jobs.push(:paint(Dab {
+      glaze: @glaze,
+      stroke: @stroke,
+      from: @pointer else at,
+      to: at,
+      radius,
+    }))
   }
 
   @pointer = at
@@ -90,7 +104,13 @@ task play {
     // A hidden tab gets no frames, so the gap is limited.
     ticks_due += min(now - last_frame, 100.0) / 1000.0 * ticks_per_second
     last_frame = now
-    for dab in replace(edit @dabs, []) { tile.paint(edit bristles, dab) }
+    for job in replace(edit @jobs, []) {
+      match job {
+        :paint(dab) => tile.paint(edit bristles, dab)
+        :replace_tile(carving) => tile = Tile(carving: carving)
+      }
+    }
+
     while ticks_due >= 1.0 {
       ticks_due -= 1.0
       @kiln.advance(@plan)

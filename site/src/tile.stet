@@ -3,6 +3,7 @@ import gpu
 import graphics { Grid }
 import shading { random }
 import ./brush { Brush, Dab }
+import ./carving { Carving }
 import ./cell { Cell }
 import ./crystals { Bloom }
 import ./film { Film }
@@ -12,6 +13,7 @@ import ./ledger { Ledger, Plan }
 import ./mixture { Degrees }
 
 pub type Tile {
+  pub readonly carving: Carving,
   pub readonly ledger: Ledger,
   pub readonly films: Grid<Film>,
   pub readonly blooms: Grid<Bloom>,
@@ -20,11 +22,14 @@ pub type Tile {
   ticks: u32 = 0,
 }
 
-pub fn Tile.new() -> Tile {
+pub fn Tile.new(carving: Carving = :plain) -> Tile {
+  var films = Grid.filled(columns, rows, Film {})
+  films.update((x, y, edit layer) => { layer.hollow = carving.hollow(layout.center_of(x, y)) })
   blooms = Grid.filled(columns, rows, Bloom {})
   Tile {
+    carving,
     ledger: Ledger(columns, rows),
-    films: Grid.filled(columns, rows, Film {}),
+    films,
     blooms,
     spare_blooms: blooms,
     plans: gpu.Buffer.filled_by(columns * rows, _ => Plan {}),
@@ -36,7 +41,7 @@ pub fn Tile.cell_at(self, x: Int, y: Int) -> Cell { @ledger.cells.items()[layout
 pub fn Tile.depth_at(self, x: Int, y: Int) -> F32 { @films.at(x, y).depth }
 
 pub fn Tile.paint(edit self, edit bristles: Brush, dab: Dab) {
-  bristles.touch(dab)
+  bristles.touch(dab, @carving)
   @ledger.add(bristles.coats)
   @films.cells.each((k, edit layer) => layer.cover(@ledger.cells.items()[k]))
 }

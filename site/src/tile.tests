@@ -134,3 +134,15 @@ test "fast cooling leaves next to no crystal" {
   for drop in 0..80 { tile.fire(i32(1200 - drop * 4)) }
   expect crystal_in(tile, 0, rows) < 5000
 }
+
+test "runny glaze drains off the high ground, and pools in a groove" {
+  set_time_limit(3m)
+  var tile = Tile(carving: :ripples), bristles = Brush()
+  tile.paint(edit bristles, band(:clear, 1, 130))
+
+  // The rings are 9 and 27 cells from the middle, which is in row 107.
+  (groove, ridge) = (tile.depth_at(120, 134), tile.depth_at(120, 125))
+  hold(edit tile, 1300, 400)
+  expect tile.depth_at(120, 134) > groove + 0.2
+  expect tile.depth_at(120, 125) < min(ridge, 0.9)
+}
