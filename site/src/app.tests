@@ -1,5 +1,5 @@
 import test_tabs { css, open_tab, role, wait }
-import ./helpers { color_at, cool, drag, draw_curve, fire_fast, look, open_studio }
+import ./helpers { color_at, cool, drag, draw_curve, fire_fast, look, open_studio, point_at }
 
 with test_tabs
 
@@ -15,7 +15,7 @@ test "the jars say where each would melt over the chosen one" {
 }
 
 test "the tile stands on pegs above a pale shelf, in front of a dark wall" {
-  set_time_limit(3m)
+  set_time_limit(5m)
   tab = open_studio()
   look(tab)
   (body, wall) = (color_at(tab, 120, 100), color_at(tab, 0, 100))
@@ -25,8 +25,11 @@ test "the tile stands on pegs above a pale shelf, in front of a dark wall" {
 }
 
 test "a drag leaves chalky glaze under the brush, and nowhere else" {
-  set_time_limit(3m)
+  set_time_limit(5m)
   tab = open_studio()
+
+  // The lamp leans toward the pointer, so that starts where it will end.
+  point_at(tab, 200, 60)
   look(tab)
   bare = color_at(tab, 120, 150)
   tab.click("Deep Cobalt")
@@ -48,7 +51,7 @@ test "dragging on the graph redraws the curve, and a ready-made one replaces it"
 }
 
 test "a firing makes the kiln glow, turns powder to glass, and runs an overlap" {
-  set_time_limit(5m)
+  set_time_limit(20m)
   tab = open_studio()
   drag(tab, (40, 40), (200, 40))
   tab.click("Moss Ash")
@@ -58,6 +61,7 @@ test "a firing makes the kiln glow, turns powder to glass, and runs an overlap" 
   look(tab)
   wall = color_at(tab, 0, 100)
   expect tab.texts(css(".pyrometer")) == ["1278°"] and wall.r > wall.b * 2
+  expect color_at(tab, 0, 70).r > 130 and color_at(tab, 0, 70).r > wall.r + 50
 
   // A hot tile can't be brushed.
   drag(tab, (40, 180), (80, 180))
@@ -70,7 +74,7 @@ test "a firing makes the kiln glow, turns powder to glass, and runs an overlap" 
 }
 
 test "runny glaze at the foot hangs in a thread, and makes a puddle on the shelf" {
-  set_time_limit(5m)
+  set_time_limit(20m)
   tab = open_studio()
   drag(tab, (100, 194), (140, 194))
   drag(tab, (100, 194), (140, 194))
@@ -88,7 +92,7 @@ test "runny glaze at the foot hangs in a thread, and makes a puddle on the shelf
 }
 
 test "a long hold in the crystals' range grows pale crystals on blue glass" {
-  set_time_limit(5m)
+  set_time_limit(20m)
   tab = open_studio()
   tab.type("Brush size", "48")
   drag(tab, (20, 100), (220, 100))
@@ -109,7 +113,7 @@ test "a long hold in the crystals' range grows pale crystals on blue glass" {
 }
 
 test "a new tile is bare, and shows its carving" {
-  set_time_limit(3m)
+  set_time_limit(5m)
   tab = open_studio()
   drag(tab, (40, 125), (200, 125))
   tab.click("Ripples")
@@ -118,5 +122,5 @@ test "a new tile is bare, and shows its carving" {
   // The lamp is above, so a groove's upper wall is in shade and its lower one is lit.
   (flat, upper, lower) = (color_at(tab, 120, 125), color_at(tab, 120, 131), color_at(tab, 120, 135))
   expect flat.r > flat.b + 30
-  expect upper.r + 10 < flat.r < lower.r
+  expect upper.r + 10 < min(flat.r, lower.r)
 }

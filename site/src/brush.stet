@@ -69,7 +69,7 @@ fn coat_of(recipe: Mixture, depth: F32, luck: F32) -> Mixture {
   var coat = mixture.nothing
   for i in 0..mixture.ingredient_count {
     is_coarse = i == Int(Ingredient.iron) or i == Int(Ingredient.rutile)
-    grain = if is_coarse { 0.6 + luck.powi(5) * 2.4 } else { 1 }
+    grain = if is_coarse { 0.8 + luck.powi(9) * 2 } else { 1 }
     units = F32(recipe[i]) * depth * grain * (coat_bulk / 100)
     coat[i] = i32(units.round().to_int_clamped(0, mixture.capacity))
   }

@@ -15,7 +15,7 @@ pub const warmest = 1140
 pub const ticks_per_turn = 4
 
 // How many cells a crystal's edge moves in a turn, and the chance that a cell starts one, at best.
-const best_speed: F32 = 0.036
+const best_speed: F32 = 0.031
 const best_chance: F32 = 0.0000042
 
 // What a cell knows of the crystal that covers it, or that's about to. Crystals are discs, and each

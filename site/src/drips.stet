@@ -2,23 +2,26 @@
 // hang from that, and the puddles on the shelf.
 import shading { Rgb, Vec2, abs, noise, saturate, smoothstep, vec2 }
 import ./face
+import ./frost
 import ./layout { shelf_row, tile_foot, tile_left, tile_right }
 import ./light { Light, normal_of }
 import ./maps { Maps, Sample }
+import ./tile { Tile }
 
 // The shelf is seen from a low angle, so its rows look this tall.
 const foreshortening: F32 = 0.42
 
 // The shelf's rows count outward from the line where drips land, so each is drawn both in front of
 // that line and behind it.
-pub fn add_puddles(behind: Rgb, at: Vec2, maps: Maps, light: Light) -> Rgb {
+pub fn add_puddles(behind: Rgb, at: Vec2, tile: Tile, maps: Maps, light: Light) -> Rgb {
   outward = abs(at.y - shelf_row) / foreshortening
   if outward > layout.rows - shelf_row or not (0 < at.x < layout.columns) { return behind }
   place = vec2(at.x + noise(at * vec2(0.1, 0.2)) * 2 - 1, shelf_row + max(outward, 2))
   glaze = maps.at(place)
   side = ((at.y - shelf_row) * 0.8).clamp(-1, 1)
   normal = normal_of(glaze.slope * vec2(1.2, side * 1.2) + vec2(0, 0.12))
-  color = light.on(plain_color(glaze), normal) + light.reflection(normal, at)
+  body = frost.add_crystals(plain_color(glaze), glaze, place, tile, light)
+  color = light.on(body, normal) + light.reflection(normal, at) + light.radiance(glaze.depth)
   stain = 1 - smoothstep(0, 0.25, glaze.depth) * 0.45
   (behind * stain).mix(color, smoothstep(0.18, 0.32, glaze.depth))
 }
@@ -34,7 +37,7 @@ pub fn add_threads(behind: Rgb, at: Vec2, maps: Maps, light: Light) -> Rgb {
   thread = maps.at(vec2(at.x, (at.y - 3).clamp(tile_foot + 0.5, shelf_row - 2)))
   in_thread = smoothstep(tile_foot, tile_foot + 6, at.y) * smoothstep(0.5, 1, thread.depth)
   body = plain_color(maps.at(vec2(at.x, tile_foot - 2))).mix(plain_color(thread), in_thread)
-  color = light.on(body, normal) + light.reflection(normal, at)
+  color = light.on(body, normal) + light.reflection(normal, at) + light.radiance(4)
   behind.mix(color, light.coverage(distance) * smoothstep(tile_foot - 4, tile_foot - 0.5, at.y))
 }
 

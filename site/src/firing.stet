@@ -106,9 +106,7 @@ view Axes() {
   (warm, cool) = (y_of(crystals.warmest), y_of(crystals.coolest))
 
   <rect class="window" x={left} y={warm} width={x_of(last_point) - left} height={cool - warm}/>
-  <text class="window" x={x_of(last_point) - 3.0} y={warm + 8.0} text-anchor="end">
-    "crystals grow"
-  </text>
+  <text class="window" x={x_of(10.0)} y={cool - 4.0}>"crystals grow"</text>
   for degrees in [20, 900, 1000, 1100, 1200, 1300] {
     <line class="rule" x1={left} x2={x_of(last_point)} y1={y_of(degrees)} y2={y_of(degrees)}/>
     <text x={left - 4.0} y={y_of(degrees) + 3.0} text-anchor="end">"{degrees}°"</text>

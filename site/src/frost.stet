@@ -32,7 +32,7 @@ pub fn add_crystals(glass: Rgb, glaze: Sample, at: Vec2, tile: Tile, light: Ligh
     + coolness * 0.3
     + rim * 0.3
     + smoothstep(2, 0, distance) * 0.4
-  stain = glaze.tint / max(glaze.depth, 0.1) * mix(0.5, 0.14, saturate(coolness * 0.7 + rim * 0.5))
+  stain = glaze.tint / max(glaze.depth, 0.1) * mix(0.3, 0.07, saturate(coolness * 0.7 + rim * 0.5))
   pale = rgb(0.92, 0.9, 0.82) * transmit(stain) * (0.72 + sheen * needles * 0.8 + rim * 0.15)
   glass.mix(
     pale,

@@ -23,7 +23,7 @@ pub table recipe(glaze: Glaze) -> Mixture {
   :oatmeal => [24, 10, 45, 0, 0, 11, 0, 0, 0, 0, 10]
   :ash     => [33, 0, 5, 44, 0, 11, 3, 3, 0, 0, 1]
   :frost   => [37, 0, 0, 0, 56, 6, 0, 0, 0, 0, 1]
-  :clear   => [46, 16, 18, 8, 0, 11, 1, 0, 0, 0, 0]
+  :clear   => [45, 16, 18, 8, 0, 11, 2, 0, 0, 0, 0]
 }
 
 pub fn Glaze.parts(self, ingredient: Ingredient) -> i32 { mixture.amount(recipe(self), ingredient) }

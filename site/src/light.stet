@@ -24,20 +24,25 @@ pub fn normal_of(slope: Vec2) -> Vec3 { vec3(-slope.x, -slope.y, 1).normalize_or
 // only warms them.
 pub fn Light.on(self, color: Rgb, normal: Vec3) -> Rgb {
   daylight = rgb(0.24, 0.26, 0.3) + rgb(1.02, 0.96, 0.86) * saturate(normal.dot(@lamp))
-  color * (daylight * (1 - @heat.powi(2) * 0.68) + @glow * 0.9)
+  color * (daylight * (1 - @heat.powi(2) * 0.5) + @glow * 0.8)
+}
+
+// Deep glass holds the heat, and shines with it.
+pub fn Light.radiance(self, depth: F32) -> Rgb {
+  @glow * (@heat.powi(2) * (0.012 + smoothstep(1.8, 5, depth) * 0.55))
 }
 
 // What a glossy surface mirrors: a window by the lamp, a dimmer one across the room, and the coils.
 pub fn Light.reflection(self, normal: Vec3, at: Vec2) -> Rgb {
   gaze = Vec3.of((at - vec2(120, 110)) / 420, -1).normalize_or_zero()
   mirrored = gaze - normal * (2 * gaze.dot(normal))
-  from_window = (mirrored.xy() - @lamp.xy()).abs()
+  from_window = (mirrored.xy() - @lamp.xy() * 0.9).abs()
   window = smoothstep(0.15, 0.06, from_window.x) * smoothstep(0.17, 0.07, from_window.y)
-  sheen = 0.09 / (1 + from_window.length_squared() * 16).powi(2)
+  sheen = 0.11 / (1 + from_window.length_squared() * 16).powi(2)
   far_side = smoothstep(0.3, 0.1, (mirrored.xy() - vec2(0.75, 0.3)).length())
-  coils = smoothstep(0.3, 0.8, abs(mirrored.x)) + smoothstep(0.3, 0.9, mirrored.y)
+  coils = smoothstep(0.55, 0.8, abs(mirrored.x)) + smoothstep(0.6, 0.9, mirrored.y)
   rgb(0.95, 0.98, 1.05) * ((window * 0.8 + sheen + far_side * 0.09) * (1 - @heat * 0.6))
-    + @glow * (coils * 0.5)
+    + @glow * (coils * 0.32)
 }
 
 // How much of a pixel is inside a shape, when its center is this far outside the edge.

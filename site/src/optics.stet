@@ -8,12 +8,12 @@ pub data Look { tint: Rgb, veil: Rgb, haze: F32 }
 
 // `fused` goes from 0 for a powder to 1 for a glass.
 pub fn look_of(glaze: Mixture, fused: F32) -> Look {
-  tint = glass_tint(glaze)
+  tint = deepened(glass_tint(glaze))
   (opal, stony) = (opalescence(glaze), stoniness(glaze))
   cream = smoothstep(4, 10, percent(glaze, :rutile)).powi(2) * 2
   haze = opal + stony + cream + 0.001
   veil = (
-    opal_blue * opal * transmit(tint * 0.1) + rgb(0.8, 0.8, 0.76) * stony * transmit(tint * 0.6)
+    opal_blue * opal * transmit(tint * 0.09) + rgb(0.8, 0.8, 0.76) * stony * transmit(tint * 0.3)
       + rgb(0.85, 0.72, 0.46) * cream * transmit(tint * 0.1)
   ) / haze
   Look {
@@ -26,7 +26,10 @@ pub fn look_of(glaze: Mixture, fused: F32) -> Look {
 // The light that gets through.
 pub fn transmit(tint: Rgb) -> Rgb { (tint * -1).map(exp) }
 
-const opal_blue = rgb(0.3, 0.6, 1)
+// A little colorant goes a long way, so a diluted glaze keeps most of its color.
+fn deepened(tint: Rgb) -> Rgb { tint * (2.5 / (0.9 + (tint.r + tint.g + tint.b) * 0.17)) }
+
+const opal_blue = rgb(0.3, 0.62, 1.1)
 
 fn percent(glaze: Mixture, ingredient: Ingredient) -> F32 {
   F32(mixture.amount(glaze, ingredient)) * 100 / F32(max(mixture.bulk(glaze), 1))
@@ -34,11 +37,13 @@ fn percent(glaze: Mixture, ingredient: Ingredient) -> F32 {
 
 // Copper and chrome take their color from the melting agents around them.
 fn glass_tint(glaze: Mixture) -> Rgb {
-  copper = rgb(0.42, 0.065, 0.06).mix(rgb(0.4, 0.1, 0.36), smoothstep(0, 24, percent(glaze, :lime)))
-  chrome = rgb(0.1, 0.62, 0.44).mix(rgb(0.07, 0.24, 0.8), smoothstep(8, 32, percent(glaze, :zinc)))
-  rgb(0.17, 0.31, 0.55) * percent(glaze, :iron) * (0.7 + percent(glaze, :iron) * 0.03)
+  iron = percent(glaze, :iron)
+  copper = rgb(0.42, 0.085, 0.07).mix(rgb(0.4, 0.1, 0.36), smoothstep(0, 24, percent(glaze, :lime)))
+  chrome = rgb(0.13, 0.62, 0.5).mix(rgb(0.07, 0.24, 0.8), smoothstep(8, 32, percent(glaze, :zinc)))
+  rgb(0.1, 0.22, 0.5) * iron
+    + rgb(0.026, 0.028, 0.02) * (iron * iron)
     + copper * percent(glaze, :copper)
-    + rgb(0.8, 0.6, 0.1) * percent(glaze, :cobalt)
+    + rgb(0.85, 0.58, 0.14) * percent(glaze, :cobalt)
     + chrome * percent(glaze, :chrome)
     + rgb(0.005, 0.015, 0.04) * percent(glaze, :rutile)
 }

@@ -15,15 +15,19 @@ pub fn draw(canvas: HTMLCanvasElement, tile: Tile, camera: Camera2d, lean: Vec2,
   maps = Maps.of(tile, edit frame)
   frame.render_to_screen(black, (edit pass) => {
     pass.camera = camera
-    pass.fill(pixel => color_at(pixel.position_2d(), tile, maps, light).map(tanh))
+    pass.fill(pixel => color_at(pixel.position_2d(), tile, maps, light).map(film_curve))
   })
 }
+
+// Bright colors fade gently to white.
+fn film_curve(amount: F32) -> F32 { tanh(amount * 1.2) }
 
 fn color_at(at: Vec2, tile: Tile, maps: Maps, light: Light) -> Rgb {
   on_tile = light.coverage(room.distance_to_tile(at))
   var color = black
   if on_tile < 1 {
-    color = room.add_pegs(drips.add_puddles(room.color_at(at, light), at, maps, light), at, light)
+    color =
+      room.add_pegs(drips.add_puddles(room.color_at(at, light), at, tile, maps, light), at, light)
   }
 
   if on_tile > 0 {

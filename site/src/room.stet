@@ -3,7 +3,7 @@ import shading { Rgb, Vec2, abs, floor, fract, gray, noise, rgb, smoothstep, vec
 import ./layout { shelf_row, tile_foot, tile_left, tile_right }
 import ./light { Light, normal_of }
 
-const brick_size = vec2(92, 44)
+const brick_size = vec2(104, 58)
 const shelf_back: F32 = 226
 const shelf_front: F32 = 257
 const shelf_bottom: F32 = 265
@@ -36,7 +36,25 @@ fn wall(at: Vec2, light: Light) -> Rgb {
   spot = 1 / (1 + (at - vec2(middle - 30, 70)).length_squared() / 26_000).powi(2)
   shadow = smoothstep(-12, 18, distance_to_tile(at + light.lamp.xy() * 22))
   under_shelf = smoothstep(shelf_bottom + 4, shelf_back, at.y)
-  light.on(brick, vec3(0, 0, 1)) * (spot * (0.3 + shadow * 0.7) * (0.35 + under_shelf * 0.65))
+  lit = light.on(brick, vec3(0, 0, 1)) * (spot * (0.3 + shadow * 0.7) * (0.35 + under_shelf * 0.65))
+  add_coils(lit * (1 - light.heat * 0.6), at, light, spot * shadow)
+}
+
+// A heating coil lies in a channel along each course of bricks.
+fn add_coils(brick: Rgb, at: Vec2, light: Light, lamplight: F32) -> Rgb {
+  from_axis = (fract(at.y / brick_size.y + 0.3) - 0.5) * brick_size.y
+  channel = smoothstep(5.2, 4.2, abs(from_axis))
+  across = from_axis / 3.2
+  turn = abs(fract(at.x / 2.6 + across * 0.3 + noise(at * vec2(0.05, 0.02)) * 1.5) - 0.5)
+  wire =
+    light.coverage((turn - 0.24) * 2.6) * light.coverage(abs(from_axis) - 3.2 + turn * turn * 6)
+  metal = gray(0.07) * (lamplight * (1 - across) + 0.08) * (1 - turn * 2.5)
+  flicker = (0.7 + noise(at * 0.04) * 0.6) / (1 + ((at.x - middle) / 190).powi(4))
+  spill = light.glow * (flicker * 0.36 / (1 + (from_axis / 4.5).powi(2)))
+  (brick * (1 - channel * 0.8) + spill * light.heat).mix(
+    metal + light.glow * (flicker * (2.2 - turn * 4)),
+    wire,
+  )
 }
 
 // The shelf is dark, with a coat of white wash on top to catch the drips.

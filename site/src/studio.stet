@@ -119,6 +119,12 @@ task play {
 
     graphics.resize_to_display(canvas)
     camera = layout.camera(F32(canvas.width) / F32(max(canvas.height, 1)))
-    picture.draw(canvas, tile, camera, Vec2.zero(), @kiln.temperature)
+    lean = if @pointer is some(at) {
+      (at - camera.top_left) / camera.size * 2 - 1
+    } else {
+      Vec2.zero()
+    }
+
+    picture.draw(canvas, tile, camera, lean, @kiln.temperature)
   }
 }
