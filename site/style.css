@@ -43,6 +43,8 @@ h2 { margin: 0; font: 600 11px var(--font-sans); letter-spacing: 0.09em; text-tr
 .graph .curve { fill: none; stroke: #f29a4e; stroke-width: 2; stroke-linejoin: round; }
 .graph line.now { stroke: #ffe9c966; }
 .graph circle.now { fill: #ffe9c9; }
+.actions { --gap: 8px; }
+.actions button:first-child { flex: 1; }
 .segmented { display: flex; width: 100%; }
 .segmented button { flex: auto; padding-inline: 6px; }
 

@@ -1,32 +1,38 @@
-// The page: the kiln on one side, and the bench with its controls on the other.
-import browser
-import widgets/tooltips
+// The page: the kiln on one side, and its controls on the other.
+import widgets/shortcuts { Command, Listener }
+import widgets/tooltips { Tooltips }
 import ./firing { Firing }
 import ./jars { Jars }
+import ./stage { Stage }
 import ./studio
 import ./tiles { Tiles }
 
+type Shortcut = fire | undo
+
+const commands: List<Command<Shortcut>> = [
+  Command { id: :fire, label: "Fire", keys: "f" },
+  Command { id: :undo, label: "Undo", keys: "mod+z" },
+]
+
 view Page() {
-  <main class="dark">
-    <div class="kiln">
-      <canvas
-        role="img"
-        aria-label="An upright tile on a kiln shelf. Drag across it to brush on a coat of glaze."
-        on.mount={studio.show_on(element)}
-        on.pointerdown={studio.press(event)}
-        on.pointermove={studio.move(event)}
-        on.pointerup={studio.lift()}
-        on.pointercancel={studio.lift()}
-      ></canvas>
-      if not studio.is_cold { <p class="pyrometer">"{studio.kiln.temperature}°"</p> }
-      if studio.has_gpu == false { <p class="caption">"This page needs WebGPU."</p> }
-    </div>
+  var listener = Listener()
+
+  fn hear(event: KeyEvent) {
+    shortcut = @listener.press(event, commands) else return
+    match shortcut {
+      :fire => studio.fire()
+      :undo => studio.undo()
+    }
+  }
+
+  <main class="dark" on.keydown={hear(event)}>
+    <Stage/>
     <aside>
       <h1>"Where Two Glazes Meet"</h1>
       <Tiles/>
       <Jars/>
       <Firing/>
     </aside>
-    <tooltips.Tooltips/>
+    <Tooltips/>
   </main>
 }

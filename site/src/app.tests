@@ -63,13 +63,16 @@ test "a firing makes the kiln glow, turns powder to glass, and runs an overlap" 
   expect tab.texts(css(".pyrometer")) == ["1278°"] and wall.r > wall.b * 2
   expect color_at(tab, 0, 70).r > 130 and color_at(tab, 0, 70).r > wall.r + 50
 
-  // A hot tile can't be brushed.
+  // Glaze that's brushed on a hot tile melts there and then.
+  tab.click("Garnet")
   drag(tab, (40, 180), (80, 180))
+  wait(500ms)
   cool(tab)
   look(tab)
   (glass, run) = (color_at(tab, 80, 40), color_at(tab, 175, 74))
   expect glass.r < 90 and glass.b > 130
-  expect run.r < 110 and color_at(tab, 80, 74).r > 170 and color_at(tab, 60, 180).r > 170
+  expect run.r < 110 and color_at(tab, 80, 74).r > 170
+  expect color_at(tab, 60, 180).r > 110 and color_at(tab, 60, 180).g < 70
   expect not tab.is_visible(css(".pyrometer")) and tab.is_visible("Fire")
 }
 
@@ -123,4 +126,46 @@ test "a new tile is bare, and shows its carving" {
   (flat, upper, lower) = (color_at(tab, 120, 125), color_at(tab, 120, 131), color_at(tab, 120, 135))
   expect flat.r > flat.b + 30
   expect upper.r + 10 < min(flat.r, lower.r)
+}
+
+test "Undo takes back a firing, and then a stroke" {
+  set_time_limit(10m)
+  tab = open_studio()
+  expect tab.is_disabled("Undo")
+  drag(tab, (40, 60), (200, 60))
+  look(tab)
+  powder = color_at(tab, 120, 60)
+  fire_fast(tab)
+  wait(2s)
+  look(tab)
+  expect color_at(tab, 120, 60).g + 50 < powder.g
+
+  tab.click("Undo")
+  point_at(tab, 200, 60)
+  look(tab)
+  expect color_at(tab, 120, 60) == powder and tab.is_visible("Fire")
+  tab.press("control+z")
+  look(tab)
+  expect color_at(tab, 120, 60).r > color_at(tab, 120, 60).b + 30 and tab.is_disabled("Undo")
+}
+
+test "the brush's outline follows the pointer" {
+  set_time_limit(5m)
+  tab = open_studio()
+  point_at(tab, 20, 100)
+  look(tab)
+  expect color_at(tab, -2, 100).b > 150 and color_at(tab, -8, 100).b < 100
+}
+
+test "the page starts again with a bare tile when it loses its GPU" {
+  set_time_limit(5m)
+  tab = open_studio()
+  tab.press("f")
+  wait(200ms)
+  expect tab.is_visible("Switch off")
+  tab.lose_gpu(missing_for: 1s)
+  wait(3s)
+  drag(tab, (40, 60), (200, 60))
+  look(tab)
+  expect color_at(tab, 120, 60).b > color_at(tab, 120, 60).r + 30 and tab.is_visible("Fire")
 }

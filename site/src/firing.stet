@@ -58,15 +58,30 @@ pub view Firing() {
         </button>
       }
     </div>
-    if studio.is_cold {
-      <button class="primary" disabled={studio.has_gpu != true} on.click={studio.fire()}>
-        <Icon name={icons.flame}/>"Fire"
+    <div class="row actions">
+      if studio.is_cold {
+        <button
+          class="primary"
+          data-tip="Fire the tile"
+          data-tip-keys="F"
+          disabled={studio.has_gpu != true}
+          on.click={studio.fire()}
+        >
+          <Icon name={icons.flame}/>"Fire"
+        </button>
+      } else {
+        <button disabled={studio.kiln.stage == :cooling} on.click={studio.switch_off()}>
+          "Switch off"
+        </button>
+      }
+      <button
+        data-tip="Take back a stroke, a new tile or a whole firing"
+        disabled={not studio.can_undo}
+        on.click={studio.undo()}
+      >
+        <Icon name={icons.undo_2}/>"Undo"
       </button>
-    } else {
-      <button disabled={studio.kiln.stage == :cooling} on.click={studio.switch_off()}>
-        "Switch off"
-      </button>
-    }
+    </div>
   </section>
 }
 

@@ -1,33 +1,40 @@
 // Draws the whole scene, from the back of the kiln to the front.
 import browser
 import graphics { Frame }
-import shading { Camera2d, Rgb, Vec2, black, tanh }
+import shading { Rgb, Vec2, abs, black, smoothstep, tanh, white }
 import ./drips
 import ./face
+import ./layout
 import ./light { Light }
 import ./maps { Maps }
 import ./room
 import ./tile { Tile }
 
-pub fn draw(canvas: HTMLCanvasElement, tile: Tile, camera: Camera2d, lean: Vec2, temperature: Int) {
+// The outline of the brush.
+pub data Cursor { at: Vec2, radius: F32 }
+
+pub fn draw(canvas: HTMLCanvasElement, tile: Tile, temperature: Int, cursor: Cursor?) {
   var frame = Frame.new(canvas)
+  camera = layout.camera(F32(frame.width) / F32(frame.height))
+  ring = cursor else Cursor { at: camera.top_left + camera.size / 2, radius: 0 }
+  lean = (ring.at - camera.top_left) / camera.size * 2 - 1
   light = Light(lean, camera.size.y / F32(frame.height), F32(temperature))
   maps = Maps.of(tile, edit frame)
   frame.render_to_screen(black, (edit pass) => {
     pass.camera = camera
-    pass.fill(pixel => color_at(pixel.position_2d(), tile, maps, light).map(film_curve))
+    pass.fill(pixel => {
+      at = pixel.position_2d()
+      add_ring(color_at(at, tile, maps, light).map(film_curve), at, ring, light)
+    })
   })
 }
-
-// Bright colors fade gently to white.
-fn film_curve(amount: F32) -> F32 { tanh(amount * 1.2) }
 
 fn color_at(at: Vec2, tile: Tile, maps: Maps, light: Light) -> Rgb {
   on_tile = light.coverage(room.distance_to_tile(at))
   var color = black
   if on_tile < 1 {
-    color =
-      room.add_pegs(drips.add_puddles(room.color_at(at, light), at, tile, maps, light), at, light)
+    color = drips.add_puddles(room.color_at(at, light), at, tile, maps, light)
+    color = room.add_pegs(color, at, light)
   }
 
   if on_tile > 0 {
@@ -35,4 +42,17 @@ fn color_at(at: Vec2, tile: Tile, maps: Maps, light: Light) -> Rgb {
   }
 
   drips.add_threads(color, at, maps, light)
+}
+
+// Bright colors fade gently to white.
+fn film_curve(amount: F32) -> F32 { tanh(amount * 1.2) }
+
+// A pale line with a dark edge, so that it shows on any glaze.
+fn add_ring(behind: Rgb, at: Vec2, ring: Cursor, light: Light) -> Rgb {
+  if ring.radius == 0 { return behind }
+  distance = abs((at - ring.at).length() - ring.radius) / light.pixel
+  (behind * (1 - smoothstep(3, 1, distance) * 0.35)).mix(
+    white,
+    smoothstep(1.4, 0.3, distance) * 0.6,
+  )
 }

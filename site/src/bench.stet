@@ -1,0 +1,31 @@
+// The tile that's being worked on, with the brush and the tile's earlier versions. These live on
+// the GPU, and are lost with it, so the page keeps them apart from the rest of its state.
+import extra/undo { History }
+import ./brush { Brush, Dab }
+import ./carving { Carving }
+import ./mixture { Degrees }
+import ./tile { Tile }
+
+// Each version takes about 12 MB of the GPU's memory.
+const versions_kept = 8
+
+pub type Job = paint(Dab) | replace_tile(Carving) | remember | undo
+
+pub type Bench { pub readonly tile: Tile, brush: Brush, history: History<Tile> }
+
+pub fn Bench.new() -> Bench {
+  Bench { tile: Tile(), brush: Brush(), history: History<Tile>.new(max_steps: versions_kept) }
+}
+
+pub fn Bench.carry_out(edit self, job: Job) {
+  match job {
+    :paint(dab) => @tile.paint(edit @brush, dab)
+    :replace_tile(carving) => @tile = Tile(carving: carving)
+    :remember => @history.record(@tile)
+    :undo => @history.undo(edit @tile)
+  }
+}
+
+pub fn Bench.can_undo(self) -> Bool { @history.can_undo() }
+
+pub fn Bench.fire(edit self, temperature: Degrees) { @tile.fire(temperature) }
