@@ -7,11 +7,12 @@ body { margin: 0; }
 main { display: grid; grid-template-columns: minmax(0, 1fr) 360px; height: 100dvh; }
 .kiln { position: relative; min-height: 0; background: #0c0907; }
 canvas { position: absolute; width: 100%; height: 100%; touch-action: none; cursor: crosshair; }
-.caption { position: absolute; inset: auto 1rem 0.6rem; margin: 0; text-align: center; pointer-events: none; }
+.caption { position: absolute; inset: auto 1rem 0.6rem; margin: 0; text-align: center; color: #e8dccb; text-shadow: 0 1px 6px #000, 0 0 2px #000; pointer-events: none; }
 
 aside { display: flex; flex-direction: column; gap: 14px; padding: 16px 20px; overflow-y: auto; border-left: 1px solid var(--border); }
 aside section { display: grid; gap: 8px; }
-h1 { margin: 0; font-size: 24px; font-weight: 500; }
+aside header { display: flex; align-items: center; justify-content: space-between; }
+h1 { margin: 0; font-size: 22px; font-weight: 500; }
 h2 { margin: 0; font: 600 11px var(--font-sans); letter-spacing: 0.09em; text-transform: uppercase; color: var(--muted-foreground); }
 .note { min-height: 2.8em; margin: 0; font-size: 13px; line-height: 1.4; color: var(--muted-foreground); }
 .note strong { color: var(--foreground); }

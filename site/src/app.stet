@@ -3,6 +3,7 @@ import widgets/shortcuts { Command, Listener }
 import widgets/tooltips { Tooltips }
 import ./firing { Firing }
 import ./jars { Jars }
+import ./potter
 import ./stage { Stage }
 import ./studio
 import ./tiles { Tiles }
@@ -18,6 +19,7 @@ view Page() {
   var listener = Listener()
 
   fn hear(event: KeyEvent) {
+    potter.stop()
     shortcut = @listener.press(event, commands) else return
     match shortcut {
       :fire => studio.fire()
@@ -25,10 +27,19 @@ view Page() {
     }
   }
 
-  <main class="dark" on.keydown={hear(event)}>
+  <main class="dark" on.keydown={hear(event)} on.pointerdown={potter.stop()}>
     <Stage/>
     <aside>
-      <h1>"Where Two Glazes Meet"</h1>
+      <header>
+        <h1>"Where Two Glazes Meet"</h1>
+        <button
+          class="small ghost"
+          data-tip="Watch a tile being glazed and fired"
+          on.click={potter.show_another()}
+        >
+          "Show me"
+        </button>
+      </header>
       <Tiles/>
       <Jars/>
       <Firing/>

@@ -1,5 +1,7 @@
 import test_tabs { css, open_tab, role, wait }
-import ./helpers { color_at, cool, drag, draw_curve, fire_fast, look, open_studio, point_at }
+import ./helpers {
+  color_at, cool, drag, draw_curve, fire_fast, look, open_page, open_studio, point_at,
+}
 
 with test_tabs
 
@@ -131,7 +133,6 @@ test "a new tile is bare, and shows its carving" {
 test "Undo takes back a firing, and then a stroke" {
   set_time_limit(10m)
   tab = open_studio()
-  expect tab.is_disabled("Undo")
   drag(tab, (40, 60), (200, 60))
   look(tab)
   powder = color_at(tab, 120, 60)
@@ -146,7 +147,14 @@ test "Undo takes back a firing, and then a stroke" {
   expect color_at(tab, 120, 60) == powder and tab.is_visible("Fire")
   tab.press("control+z")
   look(tab)
-  expect color_at(tab, 120, 60).r > color_at(tab, 120, 60).b + 30 and tab.is_disabled("Undo")
+  expect color_at(tab, 120, 60).r > color_at(tab, 120, 60).b + 30
+
+  // Before that came the potter's tile, and before that the first bare one.
+  tab.click("Undo")
+  wait(100ms)
+  tab.click("Undo")
+  wait(100ms)
+  expect tab.is_disabled("Undo")
 }
 
 test "the brush's outline follows the pointer" {
@@ -168,4 +176,20 @@ test "the page starts again with a bare tile when it loses its GPU" {
   drag(tab, (40, 60), (200, 60))
   look(tab)
   expect color_at(tab, 120, 60).b > color_at(tab, 120, 60).r + 30 and tab.is_visible("Fire")
+}
+
+test "the potter glazes a tile and fires it, until a person takes over" {
+  set_time_limit(10m)
+  tab = open_page()
+  look(tab)
+  expect tab.has_text(css(".caption"), "Winter Window.")
+  expect color_at(tab, 120, 60).b > color_at(tab, 120, 60).r + 30
+  wait(5s)
+  expect tab.is_visible("Switch off")
+
+  tab.click("Plain")
+  wait(12s)
+  expect tab.texts(css(".caption")) == ["Brush one glaze over another, and then fire the tile."]
+  tab.click("Show me")
+  expect tab.has_text(css(".caption"), "Jellyfish.")
 }

@@ -2,7 +2,7 @@
 import test_tabs { BrowserTab, TestColor, css, open_blank_tab, wait }
 
 // In this window the canvas is 480 pixels by 450, so a cell is a pixel and a half.
-pub fn open_studio() -> BrowserTab {
+pub fn open_page() -> BrowserTab {
   tab = open_blank_tab()
   tab.add_gpu()
   tab.resize(840, 450)
@@ -13,7 +13,17 @@ pub fn open_studio() -> BrowserTab {
   tab
 }
 
-fn to_pixels(x: Int, y: Int) -> (F64, F64) { ((F64(x) + 40.5) * 1.5, (F64(y) + 23.5) * 1.5) }
+fn to_pixels(x: Int, y: Int) -> (F64, F64) { ((F64(x) + 40.5) * 1.5, (F64(y) + 20.5) * 1.5) }
+
+// Takes over from the potter, with a bare tile and a brush full of Deep Cobalt.
+pub fn open_studio() -> BrowserTab {
+  tab = open_page()
+  tab.click("Plain")
+  tab.click("Deep Cobalt")
+  tab.type("Brush size", "22")
+  wait(100ms)
+  tab
+}
 
 // Drawing in software is slow, so it's only turned on for a look.
 pub fn look(tab: BrowserTab) {

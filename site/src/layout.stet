@@ -40,5 +40,5 @@ pub fn center_of(x: Int, y: Int) -> Vec2 { vec2(F32(x) + 0.5, F32(y) + 0.5) }
 pub fn camera(aspect: F32) -> Camera2d {
   height = max(300, 256 / aspect)
   size = vec2(height * aspect, height)
-  Camera2d { top_left: vec2(columns / 2, 127) - size / 2, size }
+  Camera2d { top_left: vec2(columns / 2, 130) - size / 2, size }
 }

@@ -21,12 +21,11 @@ pub var kiln = Kiln()
 pub var can_undo = false
 
 // Where the brush is, if it's anywhere in the picture.
-pub var pointer: Vec2? = none
+var pointer: Vec2? = none
 
 pub live is_cold = @kiln.stage == :idle
 
 var screen: HTMLCanvasElement? = none
-var is_brushing = false
 var stroke: i32 = 0
 
 // Only `play` has the bench, so everything else leaves it these to do.
@@ -42,14 +41,14 @@ pub fn take_tile(carving: Carving) {
   @jobs.push(:replace_tile(carving))
 }
 
-// A firing is one step, however much is brushed on while it lasts. So undoing it always gives back
-// a cold tile.
-fn remember() {
+// Makes a step for Undo. A firing is one step, however much is brushed on while it lasts. So
+// undoing it always gives back a cold tile.
+pub fn remember() {
   if @is_cold { @jobs.push(:remember) }
 }
 
 pub fn undo() {
-  (@kiln, @is_brushing) = (Kiln(), false)
+  @kiln = Kiln()
   @jobs.push(:undo)
 }
 
@@ -59,24 +58,14 @@ pub fn choose_glaze(chosen: Glaze) { @glaze = chosen }
 
 pub fn choose_radius(radius: Int) { @brush_radius = radius }
 
-pub fn press(at: Vec2) {
-  remember()
-  (@stroke, @is_brushing, @pointer) = (@stroke + 1, true, at)
-  move(at)
+pub fn hover(at: Vec2?) { @pointer = at }
+
+// Begins a new stroke, whose coat goes on top of the last one's.
+pub fn load_brush() { @stroke += 1 }
+
+pub fn brush(from: Vec2, to: Vec2) {
+  @jobs.push(:paint(Dab { glaze: @glaze, stroke: @stroke, from, to, radius: F32(@brush_radius) }))
 }
-
-pub fn move(to: Vec2) {
-  if @is_brushing {
-    (from, radius) = (@pointer else to, F32(@brush_radius))
-    @jobs.push(:paint(Dab { glaze: @glaze, stroke: @stroke, from, to, radius }))
-  }
-
-  @pointer = to
-}
-
-pub fn lift() { @is_brushing = false }
-
-pub fn put_brush_away() { (@is_brushing, @pointer) = (false, none) }
 
 // ## The kiln
 
@@ -97,14 +86,14 @@ pub fn switch_off() { @kiln.switch_off() }
 // A browser may take its GPU away, as after a long sleep, and then have none for a while.
 task find_gpu {
   loop {
-    @has_gpu = await gpu.start()
-    if @has_gpu == true {
+    is_found = await gpu.start()
+    (@has_gpu, @jobs) = (is_found, [])
+    if is_found {
       await gpu.lost()
       (@has_gpu, @kiln, @can_undo) = (none, Kiln(), false)
     }
 
     await sleep(2s)
-    @jobs.clear()
   }
 }
 
