@@ -49,6 +49,20 @@ h2 { margin: 0; font: 600 11px var(--font-sans); letter-spacing: 0.09em; text-tr
 .segmented { display: flex; width: 100%; }
 .segmented button { flex: auto; padding-inline: 6px; }
 
+.sample { display: grid; gap: 5px; align-content: start; min-height: 70px; }
+.sample .note { min-height: 0; }
+.former { --role: #9cc4e8; }
+.melter { --role: #f29a4e; }
+.stiffener { --role: #b9a58c; }
+.colorant { --role: #d98fc4; }
+.bar { display: flex; height: 8px; overflow: hidden; border-radius: 4px; }
+.bar span { background: var(--role); box-shadow: inset -1px 0 var(--background); }
+.parts { display: flex; flex-wrap: wrap; gap: 0 9px; margin: 0; padding: 0; list-style: none; font-size: 11.5px; line-height: 1.35; }
+.parts li { margin: 0; color: var(--role); }
+.weights { display: grid; grid-template-columns: repeat(4, 1fr); margin: 0; padding-top: 8px; border-top: 1px solid var(--border); }
+.weights dt { font-size: 11px; font-weight: 400; color: var(--muted-foreground); }
+.weights dd { margin: 0; font-variant-numeric: tabular-nums; }
+
 @media (max-width: 760px) {
   main { grid-template: min(116vw, 62dvh) minmax(0, 1fr) / minmax(0, 1fr); }
   aside { border-left: 0; }

@@ -4,6 +4,7 @@ import widgets/tooltips { Tooltips }
 import ./firing { Firing }
 import ./jars { Jars }
 import ./potter
+import ./readings { Readings }
 import ./stage { Stage }
 import ./studio
 import ./tiles { Tiles }
@@ -43,6 +44,7 @@ view Page() {
       <Tiles/>
       <Jars/>
       <Firing/>
+      <Readings/>
     </aside>
     <Tooltips/>
   </main>

@@ -1,6 +1,6 @@
 import test_tabs { css, open_tab, role, wait }
 import ./helpers {
-  color_at, cool, drag, draw_curve, fire_fast, look, open_page, open_studio, point_at,
+  color_at, cool, drag, draw_curve, fire_fast, look, open_page, open_studio, point_at, weights,
 }
 
 with test_tabs
@@ -85,6 +85,7 @@ test "runny glaze at the foot hangs in a thread, and makes a puddle on the shelf
   drag(tab, (100, 194), (140, 194))
   tab.click("Honey Clear")
   drag(tab, (100, 194), (140, 194))
+  before = weights(tab)
   fire_fast(tab)
   wait(6s)
   cool(tab)
@@ -94,6 +95,9 @@ test "runny glaze at the foot hangs in a thread, and makes a puddle on the shelf
   (thread, puddle) = (color_at(tab, 123, 222), color_at(tab, 128, 243))
   expect thread.b > thread.r + 40 and color_at(tab, 129, 222).b < 60
   expect puddle.b > puddle.r + 40 and color_at(tab, 190, 243).r > 120
+
+  after = weights(tab)
+  expect before[2] == 0 and after[2] > 0.5 and after[3] == before[3]
 }
 
 test "a long hold in the crystals' range grows pale crystals on blue glass" {
@@ -115,6 +119,7 @@ test "a long hold in the crystals' range grows pale crystals on blue glass" {
   }
 
   expect greens.count(green => green > 160) >= 3 and greens.count(green => green < 130) > 50
+  expect weights(tab)[1] > 0
 }
 
 test "a new tile is bare, and shows its carving" {
@@ -192,4 +197,18 @@ test "the potter glazes a tile and fires it, until a person takes over" {
   expect tab.texts(css(".caption")) == ["Brush one glaze over another, and then fire the tile."]
   tab.click("Show me")
   expect tab.has_text(css(".caption"), "Jellyfish.")
+}
+
+test "the readings give the mixture under the pointer, and the weight of a coat" {
+  set_time_limit(5m)
+  tab = open_studio()
+  expect weights(tab) == [0, 0, 0, 0] and tab.is_visible("Point at some glaze to see its mixture.")
+
+  // The stroke covers about a fifth of the tile.
+  drag(tab, (4, 60), (236, 60))
+  point_at(tab, 120, 60)
+  expect 7 < weights(tab)[0] < 11
+  expect tab.texts(css(".sample p")) == ["Solid. This mixture melts at 1143°."]
+  expect tab.texts(css(".parts li"))
+    == ["66% silica", "4% boron", "14% soda", "11% clay", "5% cobalt"]
 }

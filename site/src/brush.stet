@@ -66,11 +66,13 @@ fn Dab.depth_at(self, at: Vec2) -> F32 {
 // Iron and rutile are ground coarsely, so each cell gets more or less of them by its `luck`. Those
 // grains are what a running glaze draws out into streaks.
 fn coat_of(recipe: Mixture, depth: F32, luck: F32) -> Mixture {
+  // Whole batches keep the recipe exact.
+  batches = (depth * (coat_bulk / 100)).round()
   var coat = mixture.nothing
   for i in 0..mixture.ingredient_count {
     is_coarse = i == Int(Ingredient.iron) or i == Int(Ingredient.rutile)
     grain = if is_coarse { 0.8 + luck.powi(9) * 2 } else { 1 }
-    units = F32(recipe[i]) * depth * grain * (coat_bulk / 100)
+    units = F32(recipe[i]) * batches * grain
     coat[i] = i32(units.round().to_int_clamped(0, mixture.capacity))
   }
 

@@ -8,15 +8,10 @@ import ./light { Light, normal_of }
 import ./maps { Maps, Sample }
 import ./tile { Tile }
 
-// The shelf is seen from a low angle, so its rows look this tall.
-const foreshortening: F32 = 0.42
-
-// The shelf's rows count outward from the line where drips land, so each is drawn both in front of
-// that line and behind it.
 pub fn add_puddles(behind: Rgb, at: Vec2, tile: Tile, maps: Maps, light: Light) -> Rgb {
-  outward = abs(at.y - shelf_row) / foreshortening
-  if outward > layout.rows - shelf_row or not (0 < at.x < layout.columns) { return behind }
-  place = vec2(at.x + noise(at * vec2(0.1, 0.2)) * 2 - 1, shelf_row + max(outward, 2))
+  row = layout.shelf_row_at(at.y)
+  if row > layout.rows or not (0 < at.x < layout.columns) { return behind }
+  place = vec2(at.x + noise(at * vec2(0.1, 0.2)) * 2 - 1, max(row, shelf_row + 2))
   glaze = maps.at(place)
   side = ((at.y - shelf_row) * 0.8).clamp(-1, 1)
   normal = normal_of(glaze.slope * vec2(1.2, side * 1.2) + vec2(0, 0.12))

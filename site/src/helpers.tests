@@ -64,6 +64,12 @@ pub fn fire_fast(tab: BrowserTab) {
   tab.click("Fire")
 }
 
+// In grams: on the tile, in crystals, dripped, and in all.
+pub fn weights(tab: BrowserTab) -> List<F64> {
+  wait(300ms)
+  tab.texts(css(".weights dd")).map(text => text.cut(' ').0.to_float() else panic("not a weight"))
+}
+
 pub fn cool(tab: BrowserTab) {
   tab.click("Switch off")
   wait(2500ms)

@@ -2,7 +2,7 @@
 //
 // The tile stands on two pegs, above the shelf. One grid covers them all: the tile's rows come
 // first, then those of the gap that drips fall through, and then the shelf's.
-import shading { Camera2d, Vec2, vec2 }
+import shading { Camera2d, Vec2, abs, vec2 }
 
 pub const columns = 240
 pub const rows = 264
@@ -35,6 +35,20 @@ pub fn zone_of(x: Int, y: Int) -> Zone {
 pub fn index_of(x: Int, y: Int) -> Size { y.clamp(0, rows - 1) * columns + x.clamp(0, columns - 1) }
 
 pub fn center_of(x: Int, y: Int) -> Vec2 { vec2(F32(x) + 0.5, F32(y) + 0.5) }
+
+// The shelf is seen from a low angle, so its rows look this tall. They count outward from the line
+// where drips land, and each is drawn both in front of that line and behind it.
+const foreshortening: F32 = 0.42
+
+pub fn shelf_row_at(y: F32) -> F32 { shelf_row + abs(y - shelf_row) / foreshortening }
+
+// The cell that's drawn at a point. Where there's none, it's a corner that never has any glaze.
+pub fn cell_shown_at(at: Vec2) -> (Int, Int) {
+  is_past_shelf = at.y > shelf_row and shelf_row_at(at.y) >= rows
+  row = if shelf_row_at(at.y) < rows { shelf_row_at(at.y) } else { at.y }
+  (x, y) = (at.x.floor().to_int_clamped(-1, columns), row.floor().to_int_clamped(-1, rows))
+  if zone_of(x, y) == :nowhere or is_past_shelf { (0, 0) } else { (x, y) }
+}
 
 // The smallest view that has the tile and the shelf in it. `aspect` is its width over its height.
 pub fn camera(aspect: F32) -> Camera2d {

@@ -2,10 +2,10 @@
 // rounding can make or lose an ingredient.
 
 pub table Role | label: Str {
-  former       | "Glass formers"
-  melter       | "Melting agents"
-  stiffener    | "Stiffeners"
-  colorant     | "Colorants"
+  former       | "A glass former"
+  melter       | "A melting agent"
+  stiffener    | "A stiffener"
+  colorant     | "A colorant"
 }
 
 pub table Ingredient | role: Role {

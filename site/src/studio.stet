@@ -3,12 +3,15 @@ import browser
 import gpu
 import graphics
 import shading { Vec2 }
+import ./assay { Pending, Weights }
 import ./bench { Bench, Job }
 import ./brush { Dab }
 import ./carving { Carving }
+import ./cell { Cell }
 import ./curve { Curve, Heat, Point, Preset }
 import ./glazes { Glaze }
 import ./kiln { Kiln }
+import ./layout
 import ./picture { Cursor }
 
 const ticks_per_second = 120.0
@@ -19,6 +22,8 @@ pub var brush_radius = 22
 pub var plan = Preset.slow_cool.curve()
 pub var kiln = Kiln()
 pub var can_undo = false
+pub var weights = Weights {}
+pub var sample: Cell? = none
 
 // Where the brush is, if it's anywhere in the picture.
 var pointer: Vec2? = none
@@ -90,11 +95,21 @@ task find_gpu {
     (@has_gpu, @jobs) = (is_found, [])
     if is_found {
       await gpu.lost()
+      take_readings.stop()
       (@has_gpu, @kiln, @can_undo) = (none, Kiln(), false)
     }
 
     await sleep(2s)
   }
+}
+
+// The answer takes a moment to come back, and drawing mustn't wait for it.
+action take_readings(pending: Pending) {
+  skip if running
+
+  assay = await pending.read()
+  (@weights, @sample) = (assay.weights, assay.sample)
+  await sleep(80ms)
 }
 
 task play {
@@ -114,6 +129,11 @@ task play {
       ticks_due -= 1.0
       @kiln.advance(@plan)
       if @kiln.can_melt() { bench.fire(i32(@kiln.temperature)) }
+    }
+
+    if not take_readings.running {
+      (x, y) = layout.cell_shown_at(@pointer else Vec2.zero())
+      take_readings(Pending.of(bench.tile, x, y))
     }
 
     graphics.resize_to_display(canvas)

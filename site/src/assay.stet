@@ -1,0 +1,52 @@
+// Weighs the glaze where it lies, and samples one cell. The GPU adds up each row, so that only a
+// few numbers have to come back to the page.
+import gpu
+import ./cell { Cell, crystal_recipe }
+import ./layout { columns, rows, tile_foot }
+import ./mixture
+import ./tile { Tile }
+
+// One coat over the whole tile weighs about 45 grams.
+const units_per_tenth_gram = 2_000_000
+
+data Row { glaze: i32 = 0, crystal: i32 = 0 }
+
+// An assay that's still on the GPU.
+pub type Pending { rows: gpu.Buffer<Row>, sample: gpu.Buffer<Cell> }
+
+// These are in tenths of a gram. `dripped` is all that has left the tile, and `crystal` is what has
+// crystallized on it.
+pub data Weights { on_tile: Int = 0, crystal: Int = 0, dripped: Int = 0, total: Int = 0 }
+
+pub data Assay { weights: Weights, sample: Cell }
+
+pub fn Pending.of(tile: Tile, x: Int, y: Int) -> Pending {
+  Pending {
+    rows: gpu.Buffer.filled_by(rows, row => weigh_row(tile, row)),
+    sample: gpu.Buffer.filled_by(1, _ => tile.cell_at(x, y)),
+  }
+}
+
+fn weigh_row(tile: Tile, y: Int) -> Row {
+  var row = Row {}
+  for x in 0..columns {
+    row.glaze += mixture.bulk(tile.cell_at(x, y).glaze)
+    row.crystal += tile.cell_at(x, y).crystal * mixture.bulk(crystal_recipe)
+  }
+
+  row
+}
+
+pub fn Pending.read(self) -> Assay {
+  (weighed, sample) = (await @rows.read(), await @sample.read())
+  Assay { weights: add_up(weighed), sample: sample[0] }
+}
+
+// The parts are rounded so that they always add up to the total.
+fn add_up(weighed: [Row]) -> Weights {
+  all = weighed.sum(row => Int(row.glaze) + row.crystal)
+  dripped = weighed[tile_foot..].sum(row => Int(row.glaze) + row.crystal) / units_per_tenth_gram
+  crystal = weighed[..tile_foot].sum(row => Int(row.crystal)) / units_per_tenth_gram
+  total = all / units_per_tenth_gram
+  Weights { on_tile: total - dripped - crystal, crystal, dripped, total }
+}

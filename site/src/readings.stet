@@ -1,0 +1,54 @@
+// What the glaze under the pointer is made of, and where all of it has gone.
+import ./cell { Cell }
+import ./mixture { Ingredient, Role }
+import ./studio
+
+pub view Readings() {
+  weights = studio.weights
+
+  <section aria-label="Readings">
+    <h2>"Under the pointer"</h2>
+    <div class="sample">
+      if studio.sample is some(cell) and mixture.bulk(cell.glaze) > 0 {
+        <Sample cell={cell}/>
+      } else {
+        <p class="note">"Point at some glaze to see its mixture."</p>
+      }
+    </div>
+    <dl class="weights">
+      <Weight label="On the tile" tenths={weights.on_tile}/>
+      <Weight label="In crystals" tenths={weights.crystal}/>
+      <Weight label="Dripped" tenths={weights.dripped}/>
+      <Weight label="In all" tenths={weights.total}/>
+    </dl>
+  </section>
+}
+
+view Weight(label: Str, tenths: Int) {
+  <div><dt>{label}</dt><dd>"{tenths / 10}.{tenths % 10} g"</dd></div>
+}
+
+view Sample(cell: Cell) {
+  state = if cell.is_molten(i32(studio.kiln.temperature)) { "Molten" } else { "Solid" }
+
+  <p class="note"><strong>"{state}. "</strong>"This mixture melts at {cell.melts_at}°."</p>
+  <div class="bar">
+    for ingredient in Ingredient.all {
+      <span
+        class={ingredient.role.name}
+        style.flex-grow={mixture.amount(cell.glaze, ingredient)}
+      ></span>
+    }
+  </div>
+  <ul class="parts">
+    for ingredient in Ingredient.all {
+      percent =
+        (mixture.amount(cell.glaze, ingredient) * 200 / max(mixture.bulk(cell.glaze), 1) + 1) / 2
+      if percent > 0 {
+        <li class={ingredient.role.name} title={ingredient.role.label}>
+          "{percent}% {ingredient.name}"
+        </li>
+      }
+    }
+  </ul>
+}
