@@ -9,8 +9,8 @@ main { display: grid; grid-template-columns: minmax(0, 1fr) 360px; height: 100dv
 canvas { position: absolute; width: 100%; height: 100%; touch-action: none; cursor: crosshair; }
 .caption { position: absolute; inset: auto 1rem 0.6rem; margin: 0; text-align: center; color: #e8dccb; text-shadow: 0 1px 6px #000, 0 0 2px #000; pointer-events: none; }
 
-aside { display: flex; flex-direction: column; gap: 14px; padding: 16px 20px; overflow-y: auto; border-left: 1px solid var(--border); }
-aside section { display: grid; gap: 8px; }
+aside { display: flex; flex-direction: column; gap: 11px; padding: 10px 20px; overflow-y: auto; border-left: 1px solid var(--border); }
+aside section { display: grid; gap: 6px; }
 aside header { display: flex; align-items: center; justify-content: space-between; }
 h1 { margin: 0; font-size: 22px; font-weight: 500; }
 h2 { margin: 0; font: 600 11px var(--font-sans); letter-spacing: 0.09em; text-transform: uppercase; color: var(--muted-foreground); }
@@ -27,7 +27,7 @@ h2 { margin: 0; font: 600 11px var(--font-sans); letter-spacing: 0.09em; text-tr
 .jar small { font-size: 10.5px; color: var(--muted-foreground); }
 .jar .runny { color: var(--primary-text); font-weight: 600; }
 .swatch {
-  width: 34px; height: 34px; margin-bottom: 3px; border-radius: 50%;
+  width: 28px; height: 28px; margin-bottom: 3px; border-radius: 50%;
   background-image: radial-gradient(circle at 32% 26%, #fff9 0 7%, #fff2 16%, #0000 45%, #0005);
   box-shadow: 0 0 0 1px #fff2;
 }
@@ -44,12 +44,13 @@ h2 { margin: 0; font: 600 11px var(--font-sans); letter-spacing: 0.09em; text-tr
 .graph .curve { fill: none; stroke: #f29a4e; stroke-width: 2; stroke-linejoin: round; }
 .graph line.now { stroke: #ffe9c966; }
 .graph circle.now { fill: #ffe9c9; }
-.actions { --gap: 8px; }
+/* Fire stays in reach when the controls have to scroll. */
+.actions { --gap: 8px; position: sticky; bottom: -10px; margin-block: -8px; padding-block: 6px; background: var(--background); }
 .actions button:first-child { flex: 1; }
 .segmented { display: flex; width: 100%; }
 .segmented button { flex: auto; padding-inline: 6px; }
 
-.sample { display: grid; gap: 5px; align-content: start; min-height: 70px; }
+.sample { display: grid; gap: 5px; align-content: start; min-height: 66px; }
 .sample .note { min-height: 0; }
 .former { --role: #9cc4e8; }
 .melter { --role: #f29a4e; }
@@ -59,11 +60,12 @@ h2 { margin: 0; font: 600 11px var(--font-sans); letter-spacing: 0.09em; text-tr
 .bar span { background: var(--role); box-shadow: inset -1px 0 var(--background); }
 .parts { display: flex; flex-wrap: wrap; gap: 0 9px; margin: 0; padding: 0; list-style: none; font-size: 11.5px; line-height: 1.35; }
 .parts li { margin: 0; color: var(--role); }
-.weights { display: grid; grid-template-columns: repeat(4, 1fr); margin: 0; padding-top: 8px; border-top: 1px solid var(--border); }
+.weights { display: grid; grid-template-columns: repeat(4, 1fr); margin: 0; padding-top: 5px; border-top: 1px solid var(--border); }
 .weights dt { font-size: 11px; font-weight: 400; color: var(--muted-foreground); }
 .weights dd { margin: 0; font-variant-numeric: tabular-nums; }
 
 @media (max-width: 760px) {
   main { grid-template: min(116vw, 62dvh) minmax(0, 1fr) / minmax(0, 1fr); }
   aside { border-left: 0; }
+  .caption { inset: auto 0 0; padding: 3px 8px; font-size: 11.5px; line-height: 1.25; background: #000a; }
 }

@@ -1,7 +1,7 @@
 // The page: the kiln on one side, and its controls on the other.
 import widgets/shortcuts { Command, Listener }
 import widgets/tooltips { Tooltips }
-import ./firing { Firing }
+import ./firing { Actions, Firing }
 import ./jars { Jars }
 import ./potter
 import ./readings { Readings }
@@ -44,6 +44,7 @@ view Page() {
       <Tiles/>
       <Jars/>
       <Firing/>
+      <Actions/>
       <Readings/>
     </aside>
     <Tooltips/>

@@ -109,7 +109,7 @@ test "a long hold in the crystals' range grows pale crystals on blue glass" {
   drag(tab, (20, 100), (220, 100))
   draw_curve(tab, (35.0, 63.0), (315.0, 63.0))
   tab.click("Fire")
-  wait(9s)
+  wait(13s)
   cool(tab)
   look(tab)
 

@@ -9,7 +9,7 @@ import ./tile { Tile }
 // Each version takes about 12 MB of the GPU's memory.
 const versions_kept = 8
 
-pub type Job = paint(Dab) | replace_tile(Carving) | remember | undo
+pub type Job = paint(Dab) | replace_tile(Carving, seed: u32) | remember | undo
 
 pub type Bench { pub readonly tile: Tile, brush: Brush, history: History<Tile> }
 
@@ -20,7 +20,7 @@ pub fn Bench.new() -> Bench {
 pub fn Bench.carry_out(edit self, job: Job) {
   match job {
     :paint(dab) => @tile.paint(edit @brush, dab)
-    :replace_tile(carving) => @tile = Tile(carving: carving)
+    :replace_tile(carving, seed) => @tile = Tile(carving: carving, seed: seed)
     :remember => @history.record(@tile)
     :undo => @history.undo(edit @tile)
   }

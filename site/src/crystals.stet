@@ -28,6 +28,10 @@ pub fn Bloom.lead(self, at: Vec2) -> F32 {
   if @radius == 0 { -2 } else { @radius - (at - @center).length() }
 }
 
+pub fn can_grow(cell: Cell, temperature: Degrees) -> Bool {
+  coolest <= temperature <= warmest and cell.is_molten(temperature)
+}
+
 // How well crystals grow here, from 0 to 1. They need a well-melted glass that's rich in zinc.
 pub fn vigor(cell: Cell, film: Film, temperature: Degrees) -> F32 {
   zinc = F32(mixture.amount(cell.glaze, :zinc)) / F32(max(mixture.bulk(cell.glaze), 1))
@@ -37,7 +41,7 @@ pub fn vigor(cell: Cell, film: Film, temperature: Degrees) -> F32 {
     * smoothstep(0.8, 1, film.fused) * smoothstep(0.25, 0.5, film.depth)
 }
 
-// The cell's bloom after one more turn. `luck` is a random number from 0 to 1.
+// A molten cell's bloom after one more turn. `luck` is a random number from 0 to 1.
 pub fn spread(
   blooms: Grid<Bloom>,
   x: Int,
@@ -48,8 +52,6 @@ pub fn spread(
 ) -> Bloom {
   at = center_of(x, y)
   var bloom = blooms.at(x, y)
-  if vigor == 0 { return bloom }
-
   if bloom.lead(at) < 0 {
     bloom = Bloom { ..nearest_arrival(blooms, x, y), formed_at: F32(temperature) }
   }
@@ -79,6 +81,6 @@ fn nearest_arrival(blooms: Grid<Bloom>, x: Int, y: Int) -> Bloom {
 // How many units of crystal to ask for in one turn. A covered cell gives up about half of its zinc.
 pub fn growth(cell: Cell, is_covered: Bool, temperature: Degrees) -> i32 {
   if temperature > warmest { return -(cell.crystal / 16 + 8) }
-  if not is_covered or temperature < coolest { return 0 }
+  if not (is_covered and can_grow(cell, temperature)) { return 0 }
   max(mixture.amount(cell.glaze, :zinc) / 2 - cell.crystal, 0) / 48
 }

@@ -19,7 +19,7 @@ pub table Design | carving: Carving | preset: Preset | title: Str      | lesson:
   fur            | :scales          | :quick         | "Hare's Fur"    | "Oat Milk slides down in streaks, and pools in the carving."
   garden         | :plain           | :rings         | "Night Garden"  | "Each rise and fall of the kiln leaves a ring in the crystals."
   flood          | :ripples         | :hot           | "Too Hot"       | "Too much glaze and too much heat. Watch the shelf."
-  plaid          | :lattice         | :slow_cool     | "Plaid"         | "Every crossing is a new glaze."
+  plaid          | :plain           | :slow_cool     | "Plaid"         | "Every crossing is a new glaze."
 }
 
 // The stiff glazes, in an order that changes each time that the designs come round.

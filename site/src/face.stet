@@ -47,7 +47,7 @@ pub fn body_color(glaze: Sample, at: Vec2) -> Rgb {
 
 // Glass shrinks more than clay, so a net of fine cracks opens in it as the kiln grows cold.
 fn crazing(glaze: Sample, at: Vec2, light: Light) -> F32 {
-  if light.heat > 0.02 { return 1 }
+  if light.heat > 0.02 or glaze.fused == 0 { return 1 }
   place = at / 9 + ripples(at) * 2
   var nearest: F32 = 9, second: F32 = 9
   for i in 0..9 {

@@ -58,31 +58,34 @@ pub view Firing() {
         </button>
       }
     </div>
-    <div class="row actions">
-      if studio.is_cold {
-        <button
-          class="primary"
-          data-tip="Fire the tile"
-          data-tip-keys="F"
-          disabled={studio.has_gpu != true}
-          on.click={studio.fire()}
-        >
-          <Icon name={icons.flame}/>"Fire"
-        </button>
-      } else {
-        <button disabled={studio.kiln.stage == :cooling} on.click={studio.switch_off()}>
-          "Switch off"
-        </button>
-      }
-      <button
-        data-tip="Take back a stroke, a new tile or a whole firing"
-        disabled={not studio.can_undo}
-        on.click={studio.undo()}
-      >
-        <Icon name={icons.undo_2}/>"Undo"
-      </button>
-    </div>
   </section>
+}
+
+pub view Actions() {
+  <div class="row actions">
+    if studio.is_cold {
+      <button
+        class="primary"
+        data-tip="Fire the tile"
+        data-tip-keys="F"
+        disabled={studio.has_gpu != true}
+        on.click={studio.fire()}
+      >
+        <Icon name={icons.flame}/>"Fire"
+      </button>
+    } else {
+      <button disabled={studio.kiln.stage == :cooling} on.click={studio.switch_off()}>
+        "Switch off"
+      </button>
+    }
+    <button
+      data-tip="Take back a stroke, a new tile or a whole firing"
+      disabled={not studio.can_undo}
+      on.click={studio.undo()}
+    >
+      <Icon name={icons.undo_2}/>"Undo"
+    </button>
+  </div>
 }
 
 view Graph() {

@@ -22,18 +22,20 @@ const calmest_mobility: F32 = 0.03
 // reach before it moves onto anything dry.
 data Source { x: Int, y: Int, zone: Zone, film: Film, mobility: F32, pressure: F32, bead: F32 }
 
-pub fn plan(films: Grid<Film>, x: Int, y: Int) -> Plan {
+// `grain` is different for each tile, so that no two run in the same lanes.
+pub fn plan(films: Grid<Film>, x: Int, y: Int, grain: F32) -> Plan {
   film = films.at(x, y)
   if film.fluidity == 0 or film.depth == 0 { return Plan {} }
   zone = zone_of(x, y)
+  in_clay = center_of(x, y) + vec2(grain, 0)
   source = Source {
     x,
     y,
     zone,
     film,
-    mobility: film.speed() * film.depth * slipperiness(zone, center_of(x, y)),
+    mobility: film.speed() * film.depth * slipperiness(zone, in_clay),
     pressure: pressure(films, zone, x, y),
-    bead: bead_depth(zone, center_of(x, y)),
+    bead: bead_depth(zone, in_clay),
   }
 
   Plan {

@@ -1,6 +1,7 @@
 // Draws crystals, as pale discs of fine needles.
 import shading { Rgb, Vec2, abs, floor, mix, noise, rgb, saturate, smoothstep }
 import ./crystals { Bloom }
+import ./layout { center_of }
 import ./light { Light }
 import ./maps { Sample }
 import ./optics { transmit }
@@ -8,7 +9,7 @@ import ./tile { Tile }
 
 // The crystal at a point, blended from the four cells around it. `solid` is how much of the glaze
 // there has turned to crystal.
-data Found { center: Vec2, lead: F32, formed_at: F32, solid: F32 }
+data Found { center: Vec2 = Vec2.zero(), lead: F32 = 0, formed_at: F32 = 0, solid: F32 = 0 }
 
 pub fn add_crystals(glass: Rgb, glaze: Sample, at: Vec2, tile: Tile, light: Light) -> Rgb {
   found = find(tile, at)
@@ -23,48 +24,57 @@ pub fn add_crystals(glass: Rgb, glaze: Sample, at: Vec2, tile: Tile, light: Ligh
   inside = found.lead - fans * 0.5 - needles * 0.7 + 0.3
 
   // Needles that lie across the lamp's light catch it, which gives each disc a bow tie of sheen.
-  sheen = abs(outward.cross(light.lamp.xy().normalize_or_zero())).powi(3)
-  coolness = smoothstep(1100, 1025, found.formed_at)
-  rim = smoothstep(1.6, 0.2, inside)
-  density = 0.2
-    + needles * 0.5
-    + fans * 0.14
-    + coolness * 0.3
-    + rim * 0.3
-    + smoothstep(2, 0, distance) * 0.4
-  stain = glaze.tint / max(glaze.depth, 0.1) * mix(0.3, 0.07, saturate(coolness * 0.7 + rim * 0.5))
-  pale = rgb(0.92, 0.9, 0.82) * transmit(stain) * (0.72 + sheen * needles * 0.8 + rim * 0.15)
-  glass.mix(
-    pale,
-    saturate(density) * glaze.fused * light.coverage(-inside) * smoothstep(0, 0.02, found.solid),
-  )
+  sheen = abs(outward.cross(light.lamp.xy().normalize_or_zero())).powi(4) * needles
+
+  // Needles that grew in a cooler kiln are finer and paler, and so are the last to grow.
+  pallor = smoothstep(1100, 1020, found.formed_at) * 0.55
+    + smoothstep(1.3, 0.2, inside) * 0.4
+    + smoothstep(2, 0, distance) * 0.6
+  stain = glaze.tint / max(glaze.depth, 0.1) * mix(0.25, 0.06, saturate(pallor + sheen * 0.6))
+  color = rgb(0.86, 0.84, 0.76) * transmit(stain) * (0.72 + sheen * 0.9 + fans * 0.2)
+  density = saturate(0.18 + smoothstep(0.2, 0.75, needles) * 0.42 + fans * 0.2 + pallor * 0.6)
+
+  // The disc lies a little below the surface, and has a thin shadow around it.
+  presence = glaze.fused * smoothstep(0.01, 0.1, found.solid)
+  shaded = glass * (1 - smoothstep(-0.8, 0, inside) * presence * 0.3)
+  shaded.mix(color, density * presence * light.coverage(-inside))
 }
 
 fn find(tile: Tile, at: Vec2) -> Found {
   corner = (at - 0.5).map(floor)
   t = at - 0.5 - corner
-  (x, y) = (corner.x.to_int_clamped(-1, 999), corner.y.to_int_clamped(-1, 999))
+  (left, top) = (corner.x.to_int_clamped(-1, 999), corner.y.to_int_clamped(-1, 999))
   weights = [(1 - t.x) * (1 - t.y), t.x * (1 - t.y), (1 - t.x) * t.y, t.x * t.y]
-  var blooms = [Bloom {}; 4], solid: F32 = 0
+  var blooms = [Bloom {}; 4], found = Found {}, covered: F32 = 0.0001
   for i in 0..4 {
-    blooms[i] = tile.blooms.at(x + i % 2, y + i / 2)
-    solid = max(solid, tile.films.at(x + i % 2, y + i / 2).solid)
+    (x, y) = (left + i % 2, top + i / 2)
+    blooms[i] = tile.blooms.at(x, y)
+    found.lead += blooms[i].lead(at) * weights[i]
+    if blooms[i].lead(center_of(x, y)) < 0 { continue }
+    found.formed_at += blooms[i].formed_at * weights[i]
+    found.solid += tile.films.at(x, y).solid * weights[i]
+    covered += weights[i]
   }
 
-  // Where two crystals meet, the point goes to the one whose cells weigh more.
-  var found = Found { center: at, lead: 0, formed_at: 0, solid }, most: F32 = 0, known: F32 = 0.0001
+  Found {
+    center: likeliest_center(blooms, weights),
+    lead: found.lead,
+    formed_at: found.formed_at / covered,
+    solid: found.solid / covered,
+  }
+}
+
+// Where two crystals meet, a point goes to the one whose cells weigh more.
+fn likeliest_center(blooms: [Bloom; 4], weights: [F32; 4]) -> Vec2 {
+  var center = Vec2.zero(), most: F32 = 0
   for i in 0..4 {
-    found.lead += blooms[i].lead(at) * weights[i]
-    if blooms[i].radius == 0 { continue }
-    found.formed_at += blooms[i].formed_at * weights[i]
-    known += weights[i]
     var votes: F32 = 0
     for j in 0..4 {
-      if blooms[j].center == blooms[i].center { votes += weights[j] }
+      if blooms[j].radius > 0 and blooms[j].center == blooms[i].center { votes += weights[j] }
     }
 
-    if votes > most { (most, found.center) = (votes, blooms[i].center) }
+    if votes > most { (most, center) = (votes, blooms[i].center) }
   }
 
-  Found { ..found, formed_at: found.formed_at / known }
+  center
 }

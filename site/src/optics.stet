@@ -38,7 +38,8 @@ fn percent(glaze: Mixture, ingredient: Ingredient) -> F32 {
 // Copper and chrome take their color from the melting agents around them.
 fn glass_tint(glaze: Mixture) -> Rgb {
   iron = percent(glaze, :iron)
-  copper = rgb(0.42, 0.085, 0.07).mix(rgb(0.4, 0.1, 0.36), smoothstep(0, 24, percent(glaze, :lime)))
+  copper =
+    rgb(0.42, 0.085, 0.07).mix(rgb(0.34, 0.11, 0.27), smoothstep(0, 24, percent(glaze, :lime)))
   chrome = rgb(0.13, 0.62, 0.5).mix(rgb(0.07, 0.24, 0.8), smoothstep(8, 32, percent(glaze, :zinc)))
   rgb(0.1, 0.22, 0.5) * iron
     + rgb(0.026, 0.028, 0.02) * (iron * iron)

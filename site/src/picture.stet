@@ -1,7 +1,7 @@
 // Draws the whole scene, from the back of the kiln to the front.
 import browser
 import graphics { Frame }
-import shading { Rgb, Vec2, abs, black, smoothstep, tanh, white }
+import shading { Rgb, Vec2, abs, black, smoothstep, tanh, vec2, white }
 import ./drips
 import ./face
 import ./layout
@@ -13,11 +13,24 @@ import ./tile { Tile }
 // The outline of the brush.
 pub data Cursor { at: Vec2, radius: F32 }
 
-pub fn draw(canvas: HTMLCanvasElement, tile: Tile, temperature: Int, cursor: Cursor?) {
+pub fn draw(
+  canvas: HTMLCanvasElement,
+  tile: Tile,
+  temperature: Int,
+  cursor: Cursor?,
+  seconds: F64,
+) {
   var frame = Frame.new(canvas)
   camera = layout.camera(F32(frame.width) / F32(frame.height))
-  ring = cursor else Cursor { at: camera.top_left + camera.size / 2, radius: 0 }
-  lean = (ring.at - camera.top_left) / camera.size * 2 - 1
+  ring = cursor else Cursor { at: Vec2.zero(), radius: 0 }
+
+  // A gloss only shows when its highlights move, so the lamp drifts if there's no brush to follow.
+  lean = if cursor is none {
+    vec2(F32((seconds * 0.31).sin()), F32((seconds * 0.23).sin())) * 0.8
+  } else {
+    (ring.at - camera.top_left) / camera.size * 2 - 1
+  }
+
   light = Light(lean, camera.size.y / F32(frame.height), F32(temperature))
   maps = Maps.of(tile, edit frame)
   frame.render_to_screen(black, (edit pass) => {

@@ -43,7 +43,7 @@ pub fn show_on(canvas: HTMLCanvasElement) { @screen = canvas }
 pub fn take_tile(carving: Carving) {
   remember()
   @kiln = Kiln()
-  @jobs.push(:replace_tile(carving))
+  @jobs.push(:replace_tile(carving, u32(Random.below(1_000_000))))
 }
 
 // Makes a step for Undo. A firing is one step, however much is brushed on while it lasts. So
@@ -136,8 +136,8 @@ task play {
       take_readings(Pending.of(bench.tile, x, y))
     }
 
-    graphics.resize_to_display(canvas)
+    graphics.resize_to_display(canvas, most_pixels: 2_500_000)
     cursor = @pointer.map(at => Cursor { at, radius: F32(@brush_radius) })
-    picture.draw(canvas, bench.tile, @kiln.temperature, cursor)
+    picture.draw(canvas, bench.tile, @kiln.temperature, cursor, now / 1000.0)
   }
 }

@@ -19,10 +19,12 @@ pub type Tile {
   pub readonly blooms: Grid<Bloom>,
   spare_blooms: Grid<Bloom>,
   plans: gpu.Buffer<Plan>,
-  ticks: u32 = 0,
+  grain: F32,
+  ticks: u32,
 }
 
-pub fn Tile.new(carving: Carving = :plain) -> Tile {
+// The seed decides where its crystals will start, and which lanes of its clay are slippery.
+pub fn Tile.new(carving: Carving = :plain, seed: u32 = 0) -> Tile {
   var films = Grid.filled(columns, rows, Film {})
   films.update((x, y, edit layer) => { layer.hollow = carving.hollow(layout.center_of(x, y)) })
   blooms = Grid.filled(columns, rows, Bloom {})
@@ -33,6 +35,8 @@ pub fn Tile.new(carving: Carving = :plain) -> Tile {
     blooms,
     spare_blooms: blooms,
     plans: gpu.Buffer.filled_by(columns * rows, _ => Plan {}),
+    grain: F32(seed % 1000),
+    ticks: seed,
   }
 }
 
@@ -52,7 +56,7 @@ pub fn Tile.fire(edit self, temperature: Degrees) {
   seed = @ticks *% u32(columns * rows)
   @films.cells.each((k, edit layer) => layer.heat(@ledger.cells.items()[k], temperature))
   @plans.each((k, edit plan) => {
-    plan = flow.plan(@films, k % columns, k / columns)
+    plan = flow.plan(@films, k % columns, k / columns, @grain)
     luck = random(seed +% u32.wrap(k))
     plan.rounding = i32((luck * cell.whole).to_int_clamped(0, cell.whole - 1))
   })
@@ -65,9 +69,14 @@ fn Tile.plan_crystals(edit self, temperature: Degrees, seed: u32) {
   @spare_blooms.update((x, y, edit bloom) => {
     k = layout.index_of(x, y)
     here = @ledger.cells.items()[k]
-    vigor = crystals.vigor(here, @films.at(x, y), temperature)
-    bloom = crystals.spread(@blooms, x, y, vigor, temperature, random(~seed +% u32.wrap(k)))
-    if temperature > crystals.warmest and here.crystal == 0 { bloom = Bloom {} }
+    bloom = if crystals.can_grow(here, temperature) {
+      vigor = crystals.vigor(here, @films.at(x, y), temperature)
+      crystals.spread(@blooms, x, y, vigor, temperature, random(~seed +% u32.wrap(k)))
+    } else if temperature > crystals.warmest and here.crystal == 0 {
+      Bloom {}
+    } else {
+      @blooms.at(x, y)
+    }
   })
 
   swap(edit @blooms, edit @spare_blooms)

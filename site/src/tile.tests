@@ -31,8 +31,8 @@ fn spot(glaze: Glaze, stroke: i32, x: F32, y: F32) -> Dab {
   Dab { glaze, stroke, from: vec2(x, y), to: vec2(x, y), radius: 16 }
 }
 
-fn painted(dabs: [Dab]) -> Tile {
-  var tile = Tile(), bristles = Brush()
+fn painted(dabs: [Dab], seed: u32 = 0) -> Tile {
+  var tile = Tile(seed: seed), bristles = Brush()
   for dab in dabs { tile.paint(edit bristles, dab) }
   tile
 }
@@ -104,11 +104,14 @@ fn crystal_in(tile: Tile, from: Int, to: Int) -> Int {
 }
 
 // Rows 0 to 100 have Zinc Frost over Deep Cobalt. Below them, each is by itself.
-fn frosted() -> Tile {
-  painted([
-    band(:cobalt, 1, 20), band(:frost, 2, 20), band(:cobalt, 3, 62), band(:frost, 4, 62),
-    band(:cobalt, 5, 130), band(:frost, 6, 180),
-  ])
+fn frosted(seed: u32 = 0) -> Tile {
+  painted(
+    [
+      band(:cobalt, 1, 20), band(:frost, 2, 20), band(:cobalt, 3, 62), band(:frost, 4, 62),
+      band(:cobalt, 5, 130), band(:frost, 6, 180),
+    ],
+    seed: seed,
+  )
 }
 
 test "slow cooling grows crystals from an overlap's zinc, and heat dissolves them again" {
@@ -145,4 +148,13 @@ test "runny glaze drains off the high ground, and pools in a groove" {
   hold(edit tile, 1300, 400)
   expect tile.depth_at(120, 134) > groove + 0.2
   expect tile.depth_at(120, 125) < min(ridge, 0.9)
+}
+
+test "tiles with different seeds grow their crystals in different places" {
+  set_time_limit(3m)
+  var first = frosted(seed: 1), second = frosted(seed: 500_000)
+  hold(edit first, 1070, 200)
+  hold(edit second, 1070, 200)
+  expect crystal_in(first, 0, rows) > 0 and crystal_in(second, 0, rows) > 0
+  expect first.blooms.cells.items() != second.blooms.cells.items()
 }
