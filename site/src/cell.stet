@@ -9,8 +9,7 @@ pub type Cell {
   pub readonly glaze: Mixture,
   pub readonly crystal: Amount,
   pub readonly melts_at: Degrees,
-}
-  claim @melts_at == mixture.melting_point(@glaze)
+} where melts_at == mixture.melting_point(glaze)
 
 pub fn Cell.new(glaze: Mixture, crystal: Amount = 0) -> Cell {
   Cell { glaze, crystal, melts_at: mixture.melting_point(glaze) }
@@ -61,6 +60,13 @@ pub fn parcel(from: Cell, to: Cell, share: i32, rounding: i32, temperature: Degr
 
   claim if not from.is_molten(temperature) { result == mixture.nothing }
 
+  // A molten cell doesn't hold back. It gives the share that it's asked for, if there's room.
+  claim if from.is_molten(temperature) and 0 < share <= whole / 4 {
+    every i in 0..ingredient_count {
+      result[i] >= min(Int(from.glaze[i]) * share / whole, (capacity - to.glaze[i]) / 4)
+    }
+  }
+
   var given = mixture.nothing
   if share <= 0 or not from.is_molten(temperature) { return given }
   for i in 0..ingredient_count {
@@ -75,6 +81,7 @@ pub fn parcel(from: Cell, to: Cell, share: i32, rounding: i32, temperature: Degr
 pub fn Cell.crystallized(self, units: i32, temperature: Degrees) -> Cell {
   claim every i in 0..ingredient_count { result.holds(i) == @holds(i) }
   claim if not @is_molten(temperature) { identical(result, self) }
+  claim min(units, 0) <= result.crystal - @crystal <= max(units, 0)
 
   if units == 0 or not @is_molten(temperature) { return self }
   (zinc, silica) = (@glaze[Int(Ingredient.zinc)], @glaze[Int(Ingredient.silica)])

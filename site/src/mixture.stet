@@ -42,7 +42,7 @@ pub const lowest_melting_point = 850
 pub const highest_melting_point = 1500
 
 pub fn bulk(mixture: Mixture) -> i32 {
-  claim 0 <= result <= capacity * ingredient_count
+  claim result == mixture.sum()
 
   var sum: i32 = 0
   for i in 0..ingredient_count { sum += mixture[i] }
@@ -73,4 +73,4 @@ pub fn melting_point(mixture: Mixture) -> Degrees {
 
 pub fn amount(mixture: Mixture, ingredient: Ingredient) -> Amount { mixture[Int(ingredient)] }
 
-fn thousandths(part: i32, whole: i32) -> i32 { part * 1000 / max(whole, 1) }
+inline fn thousandths(part: i32, whole: i32) -> i32 { part * 1000 / max(whole, 1) }

@@ -21,7 +21,7 @@ pub type Tile {
   plans: gpu.Buffer<Plan>,
   grain: F32,
   ticks: u32,
-}
+} where ledger.cells.size == columns * rows and plans.size == columns * rows
 
 // The seed decides where its crystals will start, and which lanes of its clay are slippery.
 pub fn Tile.new(carving: Carving = :plain, seed: u32 = 0) -> Tile {
@@ -52,6 +52,10 @@ pub fn Tile.paint(edit self, edit bristles: Brush, dab: Dab) {
 
 // One tick in the kiln.
 pub fn Tile.fire(edit self, temperature: Degrees) {
+  claim every i in 0..mixture.ingredient_count {
+    ledger.total(@ledger.cells.items(), i) == ledger.total((old @ledger).cells.items(), i)
+  }
+
   @ticks = @ticks +% 1
   seed = @ticks *% u32(columns * rows)
   @films.cells.each((k, edit layer) => layer.heat(@ledger.cells.items()[k], temperature))
