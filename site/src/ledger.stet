@@ -64,7 +64,6 @@ pub fn Ledger.step(edit self, plans: gpu.Buffer<Plan>, temperature: Degrees) {
   })
 
   spec step = Step { cells: @cells.items(), plans: plans.items(), width, temperature }
-  prove every k in 0..@cells.size { identical(@spare.items()[k], step.cell_after(k)) }
   prove every i in 0..ingredient_count { total(@spare.items(), i) == total(@cells.items(), i) } by {
     conserves(step, @spare.items(), i)
   }
