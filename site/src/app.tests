@@ -212,3 +212,29 @@ test "the readings give the mixture under the pointer, and the weight of a coat"
   expect tab.texts(css(".parts li"))
     == ["66% silica", "4% boron", "14% soda", "11% clay", "5% cobalt"]
 }
+
+test "Oat Milk over Deep Cobalt runs in upright streaks, and a runny glaze pools darker in a groove" {
+  set_time_limit(20m)
+  tab = open_studio()
+  tab.click("Ripples")
+  drag(tab, (20, 20), (220, 20))
+  drag(tab, (90, 128), (150, 128))
+  tab.click("Oat Milk")
+  drag(tab, (20, 20), (220, 20))
+  tab.click("Honey Clear")
+  drag(tab, (90, 128), (150, 128))
+  fire_fast(tab)
+  wait(4s)
+  cool(tab)
+  look(tab)
+
+  // Row 17 is on flat clay here. The color changes far more along it than from it to the next row.
+  var sideways = 0, downward = 0
+  for x in 108..132 {
+    sideways += Int((color_at(tab, x, 17).g - color_at(tab, x + 1, 17).g).abs())
+    downward += Int((color_at(tab, x, 17).g - color_at(tab, x, 18).g).abs())
+  }
+
+  expect sideways > 200 and sideways > downward * 3
+  expect color_at(tab, 120, 134).g * 4 < color_at(tab, 120, 125).g * 3
+}
