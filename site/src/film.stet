@@ -25,6 +25,8 @@ const degrees_to_thin: F32 = 55
 const clinging_depth: F32 = 0.6
 const pooling_depth: F32 = 2.1
 
+// In cells a tick: the speed of one free coat at a fluidity of 1, and the most that any can reach.
+const base_speed: F32 = 0.0003
 const fastest_slide: F32 = 0.16
 
 fn crystal_depth(cell: Cell) -> F32 {
@@ -59,6 +61,6 @@ pub fn Film.cover(edit self, cell: Cell) {
 // four times as fast. A crystal holds it back.
 pub fn Film.speed(self) -> F32 {
   free = max(@depth - mix(clinging_depth, pooling_depth, @hollow), 0)
-  speed = @fluidity * free * free * 0.0003 / (1 + @solid * 60)
+  speed = @fluidity * free * free * base_speed / (1 + @solid * 60)
   speed / (1 + speed / fastest_slide)
 }

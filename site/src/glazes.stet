@@ -1,5 +1,5 @@
 // The jars on the bench. The recipes are invented.
-import ./mixture { Degrees, Ingredient, Mixture }
+import ./mixture { Degrees, Mixture }
 
 // The first four have too little melting agent to run, and the next three have too much.
 pub table Glaze | label: Str    | swatch: Literal | note: Str {
@@ -25,8 +25,6 @@ pub table recipe(glaze: Glaze) -> Mixture {
   :frost   => [37, 0, 0, 0, 56, 6, 0, 0, 0, 0, 1]
   :clear   => [45, 16, 18, 8, 0, 11, 2, 0, 0, 0, 0]
 }
-
-pub fn Glaze.parts(self, ingredient: Ingredient) -> i32 { mixture.amount(recipe(self), ingredient) }
 
 pub fn Glaze.melting_point(self) -> Degrees { mixture.melting_point(recipe(self)) }
 

@@ -13,7 +13,10 @@ var turn: Size = 0
 
 pub live design: Design? = if @is_working { Design.all[@turn % Design.all.size] } else { none }
 
-pub fn stop() { @is_working = false }
+pub fn stop() {
+  if @is_working { studio.hover(none) }
+  @is_working = false
+}
 
 pub fn show_another() { (@is_working, @turn) = (true, @turn + 1) }
 

@@ -1,6 +1,6 @@
 // What the glaze under the pointer is made of, and where all of it has gone.
 import ./cell { Cell }
-import ./mixture { Ingredient, Role }
+import ./mixture { Ingredient }
 import ./studio
 
 pub view Readings() {
