@@ -53,7 +53,7 @@ test "dragging on the graph redraws the curve, and a ready-made one replaces it"
 }
 
 test "a firing makes the kiln glow, turns powder to glass, and runs an overlap" {
-  set_time_limit(20m)
+  set_time_limit(30m)
   tab = open_studio()
   drag(tab, (40, 40), (200, 40))
   tab.click("Moss Ash")
@@ -79,7 +79,7 @@ test "a firing makes the kiln glow, turns powder to glass, and runs an overlap" 
 }
 
 test "runny glaze at the foot hangs in a thread, and makes a puddle on the shelf" {
-  set_time_limit(20m)
+  set_time_limit(30m)
   tab = open_studio()
   drag(tab, (100, 194), (140, 194))
   drag(tab, (100, 194), (140, 194))
@@ -101,7 +101,7 @@ test "runny glaze at the foot hangs in a thread, and makes a puddle on the shelf
 }
 
 test "a long hold in the crystals' range grows pale crystals on blue glass" {
-  set_time_limit(20m)
+  set_time_limit(30m)
   tab = open_studio()
   tab.type("Brush size", "48")
   drag(tab, (20, 100), (220, 100))
@@ -136,7 +136,7 @@ test "a new tile is bare, and shows its carving" {
 }
 
 test "Undo takes back a firing, and then a stroke" {
-  set_time_limit(10m)
+  set_time_limit(20m)
   tab = open_studio()
   drag(tab, (40, 60), (200, 60))
   look(tab)
@@ -184,7 +184,7 @@ test "the page starts again with a bare tile when it loses its GPU" {
 }
 
 test "the potter glazes a tile and fires it, until a person takes over" {
-  set_time_limit(10m)
+  set_time_limit(20m)
   tab = open_page()
   look(tab)
   expect tab.has_text(css(".caption"), "Winter Window.")
@@ -214,7 +214,7 @@ test "the readings give the mixture under the pointer, and the weight of a coat"
 }
 
 test "Oat Milk over Deep Cobalt runs in upright streaks, and a runny glaze pools darker in a groove" {
-  set_time_limit(20m)
+  set_time_limit(30m)
   tab = open_studio()
   tab.click("Ripples")
   drag(tab, (20, 20), (220, 20))

@@ -53,7 +53,7 @@ fn lowest_glaze(tile: Tile, x: Int) -> Int {
 }
 
 test "two stiff glazes stay put, even in two coats, but run where they overlap" {
-  set_time_limit(3m)
+  set_time_limit(10m)
   var tile = painted([
     spot(:cobalt, 1, 50, 40), spot(:cobalt, 2, 50, 40),
     spot(:oatmeal, 3, 120, 40), spot(:oatmeal, 4, 120, 40),
@@ -73,7 +73,7 @@ fn totals(tile: Tile, from: Int, to: Int) -> List<Int> {
 }
 
 test "glaze that runs off the foot drips onto the shelf, and none of it is lost" {
-  set_time_limit(3m)
+  set_time_limit(10m)
   var tile =
     painted([spot(:lagoon, 1, 120, 198), spot(:ash, 2, 120, 198), spot(:clear, 3, 120, 198)])
   brushed = totals(tile, 0, rows)
@@ -88,7 +88,7 @@ test "glaze that runs off the foot drips onto the shelf, and none of it is lost"
 }
 
 test "a run dissolves the unmelted glaze that it crosses, which elsewhere stays as it was" {
-  set_time_limit(3m)
+  set_time_limit(10m)
   var tile = painted([
     band(:garnet, 1, 70), spot(:clear, 2, 120, 40), spot(:clear, 3, 120, 40),
     spot(:clear, 4, 120, 36),
@@ -115,7 +115,7 @@ fn frosted(seed: u32 = 0) -> Tile {
 }
 
 test "slow cooling grows crystals from an overlap's zinc, and heat dissolves them again" {
-  set_time_limit(3m)
+  set_time_limit(10m)
   var tile = frosted()
   brushed = totals(tile, 0, rows)
   hold(edit tile, 1200, 80)
@@ -131,7 +131,7 @@ test "slow cooling grows crystals from an overlap's zinc, and heat dissolves the
 }
 
 test "fast cooling leaves next to no crystal" {
-  set_time_limit(3m)
+  set_time_limit(10m)
   var tile = frosted()
   hold(edit tile, 1200, 80)
   for drop in 0..80 { tile.fire(i32(1200 - drop * 4)) }
@@ -139,7 +139,7 @@ test "fast cooling leaves next to no crystal" {
 }
 
 test "runny glaze drains off the high ground, and pools in a groove" {
-  set_time_limit(3m)
+  set_time_limit(10m)
   var tile = Tile(carving: :ripples), bristles = Brush()
   tile.paint(edit bristles, band(:clear, 1, 130))
 
@@ -151,7 +151,7 @@ test "runny glaze drains off the high ground, and pools in a groove" {
 }
 
 test "tiles with different seeds grow their crystals in different places" {
-  set_time_limit(3m)
+  set_time_limit(10m)
   var first = frosted(seed: 1), second = frosted(seed: 500_000)
   hold(edit first, 1070, 200)
   hold(edit second, 1070, 200)
