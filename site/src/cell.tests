@@ -7,6 +7,18 @@ test "a molten cell gives the same share of each ingredient" {
   expect parcel(from, Cell(mixture.nothing), whole / 8, 0, white_hot) == zinc_glass(750, 500)
 }
 
+test "a neighbor that's short of room for one ingredient gets less of them all" {
+  from = Cell(zinc_glass(8192, 4096))
+  (crowded, full) = (Cell(zinc_glass(capacity - 400, 0)), Cell(zinc_glass(capacity, 0)))
+  expect parcel(from, crowded, whole / 8, 0, white_hot) == zinc_glass(100, 50)
+  expect parcel(from, full, whole / 8, whole - 1, white_hot) == mixture.nothing
+}
+
+test "a neighbor that's full of an ingredient still takes glaze that has none of it" {
+  (from, full) = (Cell(zinc_glass(6000, 0)), Cell(zinc_glass(0, capacity)))
+  expect parcel(from, full, whole / 8, 0, white_hot) == zinc_glass(750, 0)
+}
+
 test "a cell gives nothing one degree below its melting point" {
   from = Cell(zinc_glass(6000, 4000))
   expect parcel(from, from, whole / 8, 0, from.melts_at - 1) == mixture.nothing

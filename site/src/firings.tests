@@ -1,0 +1,127 @@
+// Whole firings, on the ready-made curves.
+import shading { vec2 }
+import ./brush { Brush, Dab, coat_bulk }
+import ./curve { Preset }
+import ./glazes { Glaze }
+import ./kiln { Kiln }
+import ./layout { columns, shelf_row }
+import ./mixture { Ingredient, Mixture }
+import ./optics
+import ./tile { Tile }
+
+// Brushes each glaze in turn across these rows, with the largest brush. The three rows make a coat.
+fn brushed(jars: [Glaze], times: Int = 1, stroke_rows: [F32] = [30, 107, 184]) -> Tile {
+  var tile = Tile(), bristles = Brush(), stroke: i32 = 0
+  for _ in 0..times {
+    for glaze in jars {
+      for y in stroke_rows {
+        stroke += 1
+        dab = Dab { glaze, stroke, from: vec2(4, y), to: vec2(236, y), radius: 48 }
+        tile.paint(edit bristles, dab)
+      }
+    }
+  }
+
+  tile
+}
+
+fn fired(take tile: Tile, preset: Preset) -> Tile {
+  var kiln = Kiln()
+  kiln.light()
+  curve = preset.curve()
+  while kiln.stage != :idle {
+    kiln.advance(curve)
+    if kiln.can_melt() { tile.fire(i32(kiln.temperature)) }
+  }
+
+  tile
+}
+
+// The glaze of each cell that has a tenth of a coat or more.
+fn spots(tile: Tile) -> List<Mixture> {
+  tile.ledger.cells.items().map(it => it.glaze).filter(it => mixture.bulk(it) >= coat_bulk / 10)
+}
+
+// The lowest and the highest percentage of an ingredient.
+fn range_of(tile: Tile, ingredient: Ingredient) -> (F64, F64) {
+  percents = spots(tile)
+    .map(it => F64(mixture.amount(it, ingredient)) * 100 / F64(mixture.bulk(it)))
+    .sorted()
+  (percents[0], percents[percents.size - 1])
+}
+
+fn expect_reads(tile: Tile, ingredient: Ingredient, low: F64, high: F64) {
+  (lowest, highest) = range_of(tile, ingredient)
+  expect lowest >= low - 2 and highest <= high + 2
+}
+
+fn total(tile: Tile, ingredient: Ingredient) -> Int {
+  tile.ledger.cells.items().sum(it => Int(mixture.amount(it.glaze, ingredient)))
+}
+
+// Fires a tile that has no zinc, and so grows no crystals. It should drip, and do nothing but mix.
+fn mixed(before: Tile, preset: Preset) -> Tile {
+  after = fired(before, preset)
+  for ingredient in Ingredient.all {
+    (low, high) = range_of(before, ingredient)
+    expect_reads(after, ingredient, low, high)
+    expect total(after, ingredient) == total(before, ingredient)
+  }
+
+  expect after.depth_at(123, 225) > 1 and after.depth_at(128, shelf_row + 10) > 1
+  after
+}
+
+// Blue and green glass stop the red light, and white glass doesn't.
+fn is_blue_or_green(glaze: Mixture) -> Bool {
+  color = optics.transmit(optics.look_of(glaze, 1).tint)
+  color.r * 2 < max(color.g, color.b)
+}
+
+fn expect_lagoon_and_oat_milk(tile: Tile) {
+  expect_reads(tile, :silica, 24, 68)
+  expect_reads(tile, :soda, 15, 45)
+  expect_reads(tile, :clay, 10, 11)
+  expect spots(tile).all(is_blue_or_green)
+}
+
+fn expect_lagoon_and_honey_clear(tile: Tile) {
+  expect_reads(tile, :silica, 45, 68)
+  expect_reads(tile, :soda, 15, 18)
+  expect_reads(tile, :clay, 10, 11)
+  expect spots(tile).all(is_blue_or_green)
+}
+
+test "a coat each of Lagoon and Oat Milk stays mixed as it drips and puddles" {
+  set_time_limit(40m)
+  tile = mixed(brushed([:lagoon, :oatmeal]), :hot)
+  expect_lagoon_and_oat_milk(tile)
+}
+
+test "two coats each of Lagoon and Oat Milk pile up at the foot, and keep their color" {
+  set_time_limit(40m)
+  tile = mixed(brushed([:lagoon, :oatmeal], times: 2), :slow_cool)
+  expect_lagoon_and_oat_milk(tile)
+}
+
+test "three coats each of Lagoon and Honey Clear leave no white band" {
+  set_time_limit(40m)
+  tile = mixed(brushed([:lagoon, :clear], times: 3), :hot)
+  expect_lagoon_and_honey_clear(tile)
+}
+
+test "eight coats of Deep Cobalt are still Deep Cobalt everywhere" {
+  set_time_limit(40m)
+  tile = mixed(brushed([:cobalt], times: 8), :hot)
+  expect_reads(tile, :silica, 66, 66)
+  expect_reads(tile, :boron, 4, 4)
+  expect_reads(tile, :soda, 14, 14)
+  expect_reads(tile, :clay, 11, 11)
+  expect_reads(tile, :cobalt, 5, 5)
+}
+
+test "more Honey Clear and Lagoon than the tile can hold stays mixed while it waits" {
+  set_time_limit(40m)
+  tile = mixed(brushed([:clear, :lagoon], times: 12, stroke_rows: [165]), :hot)
+  expect_lagoon_and_honey_clear(tile)
+}
