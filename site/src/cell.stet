@@ -50,6 +50,13 @@ pub fn Cell.coated(self, coat: Mixture) -> Cell {
 const whole_bits = 14
 pub const whole = 1 << whole_bits
 
+// Whether each amount in `part` is within a unit of that share of the glaze.
+pub spec fn is_share_of(part: Mixture, glaze: Mixture, share: Int) -> Bool {
+  every i in 0..ingredient_count {
+    -whole < Int(part[i]) * whole - Int(glaze[i]) * share < whole
+  }
+}
+
 // What `from` gives to a neighbor when it's asked for a share of its glaze. It's never more than a
 // quarter of what one has or of what the other has room for, so all four sides can give and take at
 // once. `rounding` is from 0 up to `whole`, and varies so that even a trace can move.
@@ -59,6 +66,9 @@ pub fn parcel(from: Cell, to: Cell, share: i32, rounding: i32, temperature: Degr
   }
 
   claim if not from.is_molten(temperature) { result == mixture.nothing }
+
+  // It's the same share of every ingredient.
+  claim any sent in 0..=whole / 4 { is_share_of(result, from.glaze, sent) }
 
   // A molten cell doesn't hold back. It gives the share that it's asked for, if there's room.
   claim if from.is_molten(temperature) and 0 < share <= whole / 4 {

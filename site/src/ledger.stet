@@ -1,8 +1,8 @@
 // The glaze in every cell of the tile and the shelf. Other modules say how they'd like it to move,
 // in floats if they please, but only this one moves it. So its rules hold whatever they ask for.
 import gpu
-import ./cell { Cell, parcel }
-import ./mixture { Degrees, Mixture, ingredient_count }
+import ./cell { Cell, crystal_recipe, parcel }
+import ./mixture { Degrees, Limit, Mixture, ingredient_count }
 
 // What one cell is asked to do in one step: give a share of its glaze to each side, and then grow
 // this much crystal.
@@ -51,6 +51,9 @@ pub fn Ledger.step(edit self, plans: gpu.Buffer<Plan>, temperature: Degrees) {
     total(@cells.items(), i) == total((old @cells).items(), i)
   }
 
+  // Melts mingle, and never sort themselves.
+  claim only_mixes((old @cells).items(), @cells.items())
+
   // An unmelted cell loses nothing.
   claim every k, cell in (old @cells).items() {
     if temperature < mixture.melting_point(cell.glaze) {
@@ -76,6 +79,29 @@ pub spec fn total(cells: [Cell], i: Int) -> Int {
   require 0 <= i < ingredient_count
 
   cells.sum(cell => cell.holds(i))
+}
+
+// How far rounding can take a parcel past a limit, in hundredths of a unit. A cell gives four and
+// gets four, which comes to 1/250 of a coat.
+const parcel_error = 1000
+const step_error = 8 * parcel_error
+
+// Whether every limit that all the cells were within still holds of them all, but for rounding.
+pub spec fn only_mixes(before: [Cell], after: [Cell]) -> Bool {
+  after.size == before.size and every limit: Limit {
+    if are_within(before, limit) {
+      every k, cell in after { excess_after(before[k], cell, limit) <= step_error }
+    }
+  }
+}
+
+spec fn are_within(cells: [Cell], limit: Limit) -> Bool {
+  cells.all(cell => limit.excess(cell.glaze) <= 0)
+}
+
+// A cell's excess, apart from what its crystal has just taken or given back.
+spec fn excess_after(before: Cell, after: Cell, limit: Limit) -> Int {
+  limit.excess(after.glaze) + (after.crystal - before.crystal) * limit.excess(crystal_recipe)
 }
 
 // ## One step

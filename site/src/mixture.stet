@@ -49,6 +49,17 @@ pub fn bulk(mixture: Mixture) -> i32 {
   sum
 }
 
+pub type Percent = Int where 0 <= it <= 100
+
+// A bound on one ingredient, such as "at most 68% silica" or "at least 10% clay".
+pub data Limit { ingredient: Ingredient, percent: Percent, is_upper: Bool }
+
+// How far past the limit a mixture is, in hundredths of a unit. It's 0 or less for one within it.
+pub spec fn Limit.excess(self, mixture: Mixture) -> Int {
+  over = Int(amount(mixture, @ingredient)) * 100 - mixture.sum() * @percent
+  if @is_upper { over } else { -over }
+}
+
 // Glass melts best when this many thousandths of its formers and melting agents are melting agents.
 const best_balance = 350
 

@@ -56,6 +56,8 @@ pub fn Tile.fire(edit self, temperature: Degrees) {
     ledger.total(@ledger.cells.items(), i) == ledger.total((old @ledger).cells.items(), i)
   }
 
+  claim ledger.only_mixes((old @ledger).cells.items(), @ledger.cells.items())
+
   @ticks = @ticks +% 1
   seed = @ticks *% u32(columns * rows)
   @films.cells.each((k, edit layer) => layer.heat(@ledger.cells.items()[k], temperature))
