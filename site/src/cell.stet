@@ -70,21 +70,43 @@ pub fn parcel(from: Cell, to: Cell, share: i32, rounding: i32, temperature: Degr
   // It's the same share of every ingredient.
   claim any sent in 0..=whole / 4 { is_share_of(result, from.glaze, sent) }
 
-  // A molten cell doesn't hold back. It gives the share that it's asked for, if there's room.
+  // A molten cell doesn't hold back. It gives the share that it's asked for, or else enough to fill
+  // the room for one of its ingredients, to within a few units.
   claim if from.is_molten(temperature) and 0 < share <= whole / 4 {
-    every i in 0..ingredient_count {
-      result[i] >= min(Int(from.glaze[i]) * share / whole, (capacity - to.glaze[i]) / 4)
-    }
+    (every i in 0..ingredient_count { result[i] >= Int(from.glaze[i]) * share / whole })
+      or any i in 0..ingredient_count {
+        from.glaze[i] > 0 and result[i] + 16 >= (capacity - to.glaze[i]) / 4
+      }
   }
 
   var given = mixture.nothing
   if share <= 0 or not from.is_molten(temperature) { return given }
+  sent = share_that_fits(from.glaze, to.glaze, min(share, whole / 4))
   for i in 0..ingredient_count {
-    asked = (from.glaze[i] * min(share, whole / 4) + rounding.clamp(0, whole - 1)) >> whole_bits
-    given[i] = min(asked, min(from.glaze[i], capacity - to.glaze[i]) >> 2)
+    rounded = (from.glaze[i] * sent + rounding.clamp(0, whole - 1)) >> whole_bits
+    given[i] = min(rounded, from.glaze[i] >> 2)
   }
 
+  prove is_share_of(given, from.glaze, sent)
   given
+}
+
+type Share = i32 where 0 <= it <= whole / 4
+
+// The ingredient that runs out of room first holds back all the others, so what waits stays mixed.
+fn share_that_fits(from: Mixture, to: Mixture, asked: Share) -> Share {
+  claim result <= asked
+  claim every i in 0..ingredient_count { Int(from[i]) * result <= (capacity - to[i]) / 4 * whole }
+  claim result == asked
+    or any i in 0..ingredient_count { Int(from[i]) * (result + 1) > (capacity - to[i]) / 4 * whole }
+
+  var share = asked
+  for i in 0..ingredient_count {
+    room = (capacity - to[i]) >> 2
+    if from[i] * share > room * whole { share = room * whole / from[i] }
+  }
+
+  share
 }
 
 // Turns glaze into up to `units` of crystal, or dissolves crystal if that's negative.
