@@ -1,7 +1,7 @@
 // The glaze in every cell of the tile and the shelf. Other modules say how they'd like it to move,
 // in floats if they please, but only this one moves it. So its rules hold whatever they ask for.
 import gpu
-import ./cell { Cell, crystal_recipe, parcel }
+import ./cell { Cell, crystal_recipe, is_share_of, parcel, whole }
 import ./mixture { Degrees, Limit, Mixture, ingredient_count }
 
 // What one cell is asked to do in one step: give a share of its glaze to each side, and then grow
@@ -71,6 +71,7 @@ pub fn Ledger.step(edit self, plans: gpu.Buffer<Plan>, temperature: Degrees) {
     conserves(step, @spare.items(), i)
   }
 
+  proof mixes(step, @spare.items())
   swap(edit @cells, edit @spare)
 }
 
@@ -211,4 +212,99 @@ proof fn conserves(step: Step, after: [Cell], i: Int) {
 
   nothing_leaves_the_end(step, after.size, :across, i)
   nothing_leaves_the_end(step, after.size, :down, i)
+}
+
+// ## Why a step only mixes
+// A share of a mixture that's within a limit is within it too. So is what's left when four shares
+// of a quarter or less have gone. A cell ends with what's left of its own, and the shares it gets.
+
+// Whether `part` is within the limit, and takes at most a quarter of the glaze's margin with it.
+spec fn is_fair(part: Mixture, glaze: Mixture, limit: Limit) -> Bool {
+  limit.excess(glaze) - 4 * parcel_error <= 4 * limit.excess(part) <= 4 * parcel_error
+}
+
+proof fn share_is_fair(part: Mixture, glaze: Mixture, share: Int, limit: Limit) {
+  require is_share_of(part, glaze, share), 0 <= share <= whole / 4, limit.excess(glaze) <= 0
+  claim is_fair(part, glaze, limit)
+
+  // These are the roundings of the limit's own ingredient, and of the other ten.
+  i = Int(limit.ingredient)
+  own = Int(part[i]) * whole - Int(glaze[i]) * share
+  others = part.sum() * whole - glaze.sum() * share - own
+  prove -whole <= own <= whole
+  prove -10 * whole <= others <= 10 * whole
+  error = own * (100 - limit.percent) - others * limit.percent
+  prove -parcel_error * whole <= error <= parcel_error * whole
+  prove limit.excess(part) * whole - limit.excess(glaze) * share
+    == if limit.is_upper { error } else { -error }
+}
+
+proof fn crossing_is_fair(step: Step, first: Int, axis: Axis, limit: Limit) {
+  require are_within(step.cells, limit)
+
+  spec crossing = step.crossing(first, axis)
+  spec second = first + step.stride(axis)
+  claim if 0 <= first and second < step.cells.size {
+    is_fair(crossing.forward, step.cells[first].glaze, limit)
+      and is_fair(crossing.back, step.cells[second].glaze, limit)
+  } else {
+    limit.excess(crossing.forward) == 0 and limit.excess(crossing.back) == 0
+  }
+
+  if 0 <= first and second < step.cells.size {
+    any_share_is_fair(crossing.forward, step.cells[first].glaze, limit)
+    any_share_is_fair(crossing.back, step.cells[second].glaze, limit)
+  }
+}
+
+proof fn any_share_is_fair(part: Mixture, glaze: Mixture, limit: Limit) {
+  require limit.excess(glaze) <= 0, any share in 0..=whole / 4 { is_share_of(part, glaze, share) }
+  claim is_fair(part, glaze, limit)
+
+  prove every share in 0..=whole / 4 {
+    if is_share_of(part, glaze, share) { is_fair(part, glaze, limit) }
+  } by {
+    share_is_fair(part, glaze, share, limit)
+  }
+}
+
+spec fn Crossing.bulk(self) -> Int { @forward.sum() - @back.sum() }
+
+spec fn Crossing.excess(self, limit: Limit) -> Int { limit.excess(@forward) - limit.excess(@back) }
+
+proof fn cell_stays_within(step: Step, k: Size, limit: Limit) {
+  require k < step.cells.size, are_within(step.cells, limit)
+  claim excess_after(step.cells[k], step.cell_after(k), limit) <= step_error
+
+  (before, after, i) = (step.cells[k], step.cell_after(k), Int(limit.ingredient))
+  (left, right) = (step.crossing(k - 1, :across), step.crossing(k, :across))
+  (above, below) = (step.crossing(k - step.width, :down), step.crossing(k, :down))
+  prove after.holds(i) == before.holds(i) + step.gain(k, :across, i) + step.gain(k, :down, i)
+  prove after.glaze.sum() + (after.crystal - before.crystal) * crystal_recipe.sum()
+    == before.glaze.sum() + left.bulk() - right.bulk() + above.bulk() - below.bulk()
+  prove excess_after(before, after, limit)
+    == limit.excess(before.glaze)
+      + left.excess(limit)
+      - right.excess(limit)
+      + above.excess(limit)
+      - below.excess(limit)
+
+  crossing_is_fair(step, k - 1, :across, limit)
+  crossing_is_fair(step, k, :across, limit)
+  crossing_is_fair(step, k - step.width, :down, limit)
+  crossing_is_fair(step, k, :down, limit)
+}
+
+proof fn mixes(step: Step, after: [Cell]) {
+  require after.size == step.cells.size
+  require every k in 0..after.size { identical(after[k], step.cell_after(k)) }
+  claim only_mixes(step.cells, after)
+
+  prove every limit: Limit {
+    every k, cell in after {
+      if are_within(step.cells, limit) { excess_after(step.cells[k], cell, limit) <= step_error }
+    }
+  } by {
+    cell_stays_within(step, k, limit)
+  }
 }
