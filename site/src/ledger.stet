@@ -235,6 +235,8 @@ proof fn share_is_fair(part: Mixture, glaze: Mixture, share: Int, limit: Limit) 
   prove -10 * whole <= others <= 10 * whole
   error = own * (100 - limit.percent) - others * limit.percent
   prove -parcel_error * whole <= error <= parcel_error * whole
+
+  // Those roundings are all that separates the part's excess from its share of the glaze's.
   prove limit.excess(part) * whole - limit.excess(glaze) * share
     == if limit.is_upper { error } else { -error }
 }
@@ -253,6 +255,8 @@ proof fn crossing_is_fair(step: Step, first: Int, axis: Axis, limit: Limit) {
 
   if 0 <= first and second < step.cells.size {
     any_share_is_fair(crossing.forward, step.cells[first].glaze, limit)
+
+    // And the same in the other direction.
     any_share_is_fair(crossing.back, step.cells[second].glaze, limit)
   }
 }
