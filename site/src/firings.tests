@@ -1,10 +1,10 @@
-// Whole firings, on the ready-made curves.
+// Whole firings of whole tiles.
 import shading { vec2 }
 import ./brush { Brush, Dab, coat_bulk }
 import ./curve { Preset }
 import ./glazes { Glaze }
 import ./kiln { Kiln }
-import ./layout { columns, shelf_row }
+import ./layout { shelf_row }
 import ./mixture { Ingredient, Mixture }
 import ./optics
 import ./tile { Tile }
@@ -92,6 +92,14 @@ fn expect_lagoon_and_honey_clear(tile: Tile) {
   expect spots(tile).all(is_blue_or_green)
 }
 
+fn expect_deep_cobalt(tile: Tile) {
+  expect_reads(tile, :silica, 66, 66)
+  expect_reads(tile, :boron, 4, 4)
+  expect_reads(tile, :soda, 14, 14)
+  expect_reads(tile, :clay, 11, 11)
+  expect_reads(tile, :cobalt, 5, 5)
+}
+
 test "a coat each of Lagoon and Oat Milk stays mixed as it drips and puddles" {
   set_time_limit(40m)
   tile = mixed(brushed([:lagoon, :oatmeal]), :hot)
@@ -113,15 +121,24 @@ test "three coats each of Lagoon and Honey Clear leave no white band" {
 test "eight coats of Deep Cobalt are still Deep Cobalt everywhere" {
   set_time_limit(40m)
   tile = mixed(brushed([:cobalt], times: 8), :hot)
-  expect_reads(tile, :silica, 66, 66)
-  expect_reads(tile, :boron, 4, 4)
-  expect_reads(tile, :soda, 14, 14)
-  expect_reads(tile, :clay, 11, 11)
-  expect_reads(tile, :cobalt, 5, 5)
+  expect_deep_cobalt(tile)
 }
 
 test "more Honey Clear and Lagoon than the tile can hold stays mixed while it waits" {
   set_time_limit(40m)
   tile = mixed(brushed([:clear, :lagoon], times: 12, stroke_rows: [165]), :hot)
   expect_lagoon_and_honey_clear(tile)
+}
+
+// A barely molten edge trades less than a unit in a tick, so there rounding counts the most.
+test "the thin edges of strokes keep their recipe through two firings' worth of bare melting" {
+  set_time_limit(40m)
+  var tile = Tile(), bristles = Brush()
+  for y in 4..layout.tile_foot by 11 {
+    (from, to) = (vec2(4, F32(y)), vec2(236, F32(y)))
+    tile.paint(edit bristles, Dab { glaze: :cobalt, stroke: i32(y), from, to, radius: 4 })
+  }
+
+  for _ in 0..8000 { tile.fire(Glaze.cobalt.melting_point() + 4) }
+  expect_deep_cobalt(tile)
 }
