@@ -59,19 +59,24 @@ pub fn Tile.fire(edit self, temperature: Degrees) {
   claim ledger.only_mixes((old @ledger).cells.items(), @ledger.cells.items())
 
   @ticks = @ticks +% 1
-  seed = @ticks *% u32(columns * rows)
   @films.cells.each((k, edit layer) => layer.heat(@ledger.cells.items()[k], temperature))
   @plans.each((k, edit plan) => {
     plan = flow.plan(@films, k % columns, k / columns, @grain)
-    luck = random(seed +% u32.wrap(k))
-    plan.rounding = i32((luck * cell.whole).to_int_clamped(0, cell.whole - 1))
+    plan.rounding = rounding(k, @ticks)
   })
 
-  if @ticks % crystals.ticks_per_turn == 0 { @plan_crystals(temperature, seed) }
+  if @ticks % crystals.ticks_per_turn == 0 { @plan_crystals(temperature) }
   @ledger.step(@plans, temperature)
 }
 
-fn Tile.plan_crystals(edit self, temperature: Degrees, seed: u32) {
+// How a cell's parcels are rounded in this tick.
+fn rounding(k: Int, tick: u32) -> i32 {
+  luck = random(tick *% u32(columns * rows) +% u32.wrap(k))
+  i32((luck * cell.whole).to_int_clamped(0, cell.whole - 1))
+}
+
+fn Tile.plan_crystals(edit self, temperature: Degrees) {
+  seed = @ticks *% u32(columns * rows)
   @spare_blooms.update((x, y, edit bloom) => {
     k = layout.index_of(x, y)
     here = @ledger.cells.items()[k]

@@ -1,4 +1,5 @@
 import shading { vec2 }
+import ./curve
 import ./glazes { Glaze }
 import ./mixture
 
@@ -157,4 +158,28 @@ test "tiles with different seeds grow their crystals in different places" {
   hold(edit second, 1070, 200)
   expect crystal_in(first, 0, rows) > 0 and crystal_in(second, 0, rows) > 0
   expect first.blooms.cells.items() != second.blooms.cells.items()
+}
+
+type Place = Int where 0 <= it < columns * rows
+type Share = i32 where 1 <= it <= cell.whole / 8
+type Ticks = u32 where it <= curve.last_tick * 4
+
+// A cell never gives over a quarter of an ingredient, so three units or fewer stay where they are.
+type Movable = mixture.Amount where it >= 4
+
+test "rounding doesn't add up, however long a melt gives the same share" (
+  k: Place,
+  first: u32,
+  ticks: Ticks,
+  silica: Movable,
+  share: Share,
+) {
+  (from, bare) = (Cell([silica, 0, 0, 0, 0, 0, 0, 0, 0, 0, 0]), Cell(mixture.nothing))
+  var given = 0
+  for tick in 0..ticks {
+    given += cell.parcel(from, bare, share, rounding(k, first +% tick), from.melts_at)[0]
+  }
+
+  // Ten units are half a point of a tenth of a coat.
+  expect (given - Int(silica) * share * ticks / cell.whole).abs() <= 10
 }
