@@ -47,7 +47,7 @@ pub fn Cell.coated(self, coat: Mixture) -> Cell {
 }
 
 // A share of a cell's glaze is counted in parts of `whole`.
-const whole_bits = 14
+pub const whole_bits = 14
 pub const whole = 1 << whole_bits
 
 // Whether each amount in `part` is within a unit of that share of the glaze.

@@ -69,10 +69,14 @@ pub fn Tile.fire(edit self, temperature: Degrees) {
   @ledger.step(@plans, temperature)
 }
 
-// How a cell's parcels are rounded in this tick.
+// The golden ratio's fraction, in 32 bits.
+const golden_step: u32 = 0x9E37_79B9
+
+// How a cell's parcels are rounded in this tick. Steps of the golden ratio cover the range evenly,
+// so the errors soon cancel. Random ones would add up, and change the mixture of a thin edge.
 fn rounding(k: Int, tick: u32) -> i32 {
-  luck = random(tick *% u32(columns * rows) +% u32.wrap(k))
-  i32((luck * cell.whole).to_int_clamped(0, cell.whole - 1))
+  start = u32((random(k) * cell.whole).to_int_clamped(0, cell.whole - 1))
+  i32((start + ((tick *% golden_step) >> (32 - cell.whole_bits))) % cell.whole)
 }
 
 fn Tile.plan_crystals(edit self, temperature: Degrees) {
