@@ -1,4 +1,4 @@
-import test_tabs { css, open_tab, role, wait }
+import test_tabs { BrowserTab, css, open_tab, role, wait }
 import ./helpers {
   color_at, cool, drag, draw_curve, fire_fast, look, open_page, open_studio, point_at, weights,
 }
@@ -98,6 +98,44 @@ test "runny glaze at the foot hangs in a thread, and makes a puddle on the shelf
 
   after = weights(tab)
   expect before[2] == 0 and after[2] > 0.5 and after[3] == before[3]
+}
+
+fn is_blue(tab: BrowserTab, x: Int, y: Int) -> Bool {
+  color = color_at(tab, x, y)
+  color.b > color.r + 30
+}
+
+test "a flood of glaze is blue at the foot and in the drips, and its puddle has rounded ends" {
+  set_time_limit(40m)
+  tab = open_studio()
+  tab.type("Brush size", "48")
+  for _ in 0..4 {
+    for jar in ["Lagoon", "Oat Milk"] {
+      tab.click(jar)
+      drag(tab, (4, 184), (236, 184))
+    }
+  }
+
+  before = weights(tab)
+  fire_fast(tab)
+  wait(12s)
+  cool(tab)
+  look(tab)
+  expect weights(tab)[3] == before[3]
+
+  expect is_blue(tab, 60, 208) and is_blue(tab, 123, 222) and is_blue(tab, 129, 244)
+
+  // The puddle's first and last columns in the row where the drips land.
+  var left = 120, right = 120
+  for x in -10..250 {
+    if is_blue(tab, x, 240) { (left, right) = (min(left, x), max(right, x)) }
+  }
+
+  // Each end has bare shelf where its corners would be, and is broader further in.
+  for (end, inward) in [(left, 1), (right, -1)] {
+    expect not is_blue(tab, end + inward * 4, 234) and not is_blue(tab, end + inward * 4, 245)
+    expect is_blue(tab, end + inward * 36, 245)
+  }
 }
 
 test "a long hold in the crystals' range grows pale crystals on blue glass" {

@@ -1,10 +1,12 @@
 // Whole firings of whole tiles.
-import shading { vec2 }
+import shading { Rgb, vec2 }
 import ./brush { Brush, Dab, coat_bulk }
 import ./curve { Preset }
+import ./designs { Design }
 import ./glazes { Glaze }
+import ./helpers { expect_rounded_puddle }
 import ./kiln { Kiln }
-import ./layout { shelf_row }
+import ./layout { columns, shelf_row }
 import ./mixture { Ingredient, Mixture }
 import ./optics
 import ./tile { Tile }
@@ -59,7 +61,8 @@ fn total(tile: Tile, ingredient: Ingredient) -> Int {
   tile.ledger.cells.items().sum(it => Int(mixture.amount(it.glaze, ingredient)))
 }
 
-// Fires a tile that has no zinc, and so grows no crystals. It should drip, and do nothing but mix.
+// Fires a tile that has no zinc, and so grows no crystals. It should only mix, and drip into a
+// rounded puddle.
 fn mixed(before: Tile, preset: Preset) -> Tile {
   after = fired(before, preset)
   for ingredient in Ingredient.all {
@@ -69,12 +72,15 @@ fn mixed(before: Tile, preset: Preset) -> Tile {
   }
 
   expect after.depth_at(123, 225) > 1 and after.depth_at(128, shelf_row + 10) > 1
+  expect_rounded_puddle(after.films)
   after
 }
 
+fn color_of(glaze: Mixture) -> Rgb { optics.transmit(optics.look_of(glaze, 1).tint) }
+
 // Blue and green glass stop the red light, and white glass doesn't.
 fn is_blue_or_green(glaze: Mixture) -> Bool {
-  color = optics.transmit(optics.look_of(glaze, 1).tint)
+  color = color_of(glaze)
   color.r * 2 < max(color.g, color.b)
 }
 
@@ -128,6 +134,28 @@ test "more Honey Clear and Lagoon than the tile can hold stays mixed while it wa
   set_time_limit(40m)
   tile = mixed(brushed([:clear, :lagoon], times: 12, stroke_rows: [165]), :hot)
   expect_lagoon_and_honey_clear(tile)
+}
+
+test "Winter Window ends with streaks, crystals, threads and a green puddle with rounded ends" {
+  set_time_limit(40m)
+  var glazed = Tile(), bristles = Brush()
+  for i, stroke in Design.window.ground(0) + Design.window.strokes(0) {
+    (glaze, radius) = (stroke.glaze, F32(stroke.radius))
+    for piece in 0..8 {
+      (from, to) = (stroke.at(F32(piece) / 8), stroke.at(F32(piece + 1) / 8))
+      glazed.paint(edit bristles, Dab { glaze, stroke: i32(i), from, to, radius })
+    }
+  }
+
+  tile = fired(glazed, Design.window.preset)
+
+  // The picture draws streaks wherever glaze has traveled this far.
+  expect tile.films.at(120, 25).travel > 16
+  expect tile.films.cells.items().count(film => film.solid > 0.1) > 1000
+  expect tile.films.cells.items()[225 * columns..226 * columns].count(film => film.depth > 0.5) >= 6
+  puddle = color_of(tile.cell_at(90, shelf_row + 8).glaze)
+  expect puddle.g > puddle.r * 2 and puddle.g > puddle.b * 2
+  expect_rounded_puddle(tile.films)
 }
 
 // A barely molten edge trades less than a unit in a tick, so there rounding counts the most.

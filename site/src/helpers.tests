@@ -1,5 +1,8 @@
-// Steps for the page's tests. Places are in cells, as in layout.stet.
+// Steps for the page's tests, and a check of a puddle. Places are in cells, as in layout.stet.
+import graphics { Grid }
 import test_tabs { BrowserTab, TestColor, css, open_blank_tab, wait }
+import ./film { Film }
+import ./layout { columns, rows, shelf_row }
 
 // In this window the canvas is 480 pixels by 450, so a cell is a pixel and a half.
 pub fn open_page() -> BrowserTab {
@@ -73,4 +76,31 @@ pub fn weights(tab: BrowserTab) -> List<F64> {
 pub fn cool(tab: BrowserTab) {
   tab.click("Switch off")
   wait(2500ms)
+}
+
+// Expects a puddle that looks like spilled glass, on a shelf whose edges are beyond the last cells.
+pub fn expect_rounded_puddle(films: Grid<Film>) {
+  // How many rows of each column have enough glaze to show.
+  breadths = List.filled_by(columns, x => {
+    var breadth = 0
+    for y in shelf_row..rows {
+      if films.at(x, y).depth > 0.25 { breadth += 1 }
+    }
+
+    breadth
+  })
+
+  // It's there, and nothing cuts it off.
+  expect breadths.any(breadth => breadth > 0)
+  expect breadths[0] == 0 and breadths[columns - 1] == 0
+  expect breadths.all(breadth => breadth < rows - shelf_row)
+
+  // No end is straight for more than half of the shelf's rows, and no side for forty columns.
+  for x in 1..columns {
+    expect (breadths[x] - breadths[x - 1]).abs() <= (rows - shelf_row) / 2
+  }
+
+  for x in 40..columns {
+    expect breadths[x] == 0 or breadths[x - 40..x].any(breadth => breadth != breadths[x])
+  }
 }
