@@ -13,20 +13,15 @@ pub fn add_puddles(behind: Rgb, at: Vec2, tile: Tile, maps: Maps, light: Light) 
   if row > layout.rows or not (0 < at.x < layout.columns) { return behind }
   place = vec2(at.x + noise(at * vec2(0.1, 0.2)) * 2 - 1, max(row, shelf_row + 2))
   glaze = maps.at(place)
-
-  // A puddle that reaches the last cells is given a rounded, wavy rim, so that it doesn't look cut.
-  room_left =
-    min(layout.rows - row - noise(at * vec2(0.06, 0.1)) * 5, min(at.x, layout.columns - at.x))
-  depth = min(glaze.depth, room_left * 0.3)
-  rim = smoothstep(0.9, 0.2, depth) * 0.25
+  rim = smoothstep(0.9, 0.2, glaze.depth) * 0.25
   side = ((at.y - shelf_row) * 0.8).clamp(-1, 1)
   lumps = vec2(noise(at * vec2(0.09, 0.4)), noise(at * vec2(0.07, 0.5) + 5)) * 0.36 - 0.18
   normal =
     normal_of((glaze.slope - vec2(0, rim)) * vec2(2.2, side * 2.2) + lumps + vec2(0.05, 0.16))
   body = frost.add_crystals(plain_color(glaze), glaze, place, tile, light)
   color = light.on(body * 0.8, normal) + light.reflection(normal, at) + light.radiance(glaze.depth)
-  stain = 1 - smoothstep(0, 0.25, depth) * 0.45
-  (behind * stain).mix(color, smoothstep(0.18, 0.32, depth))
+  stain = 1 - smoothstep(0, 0.25, glaze.depth) * 0.45
+  (behind * stain).mix(color, smoothstep(0.18, 0.32, glaze.depth))
 }
 
 pub fn add_threads(behind: Rgb, at: Vec2, maps: Maps, light: Light) -> Rgb {

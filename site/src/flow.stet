@@ -7,7 +7,7 @@ import ./layout { Zone, center_of, tile_foot, zone_of }
 import ./ledger { Plan }
 
 // How hard a difference in level, and one in curvature, push on the glaze, compared with gravity.
-// The shelf is flat, so there all of gravity goes into leveling.
+// Glaze lies on top of the shelf, so there all of gravity goes into leveling.
 const leveling: F32 = 0.3
 const tension: F32 = 0.7
 const shelf_leveling: F32 = 5
@@ -85,7 +85,10 @@ fn bead_depth(zone: Zone, at: Vec2) -> F32 {
 fn pressure(films: Grid<Film>, zone: Zone, x: Int, y: Int) -> F32 {
   depth = films.at(x, y).depth
   if zone == :drip { return 0 }
-  if zone == :shelf { return depth * shelf_leveling }
+  if zone == :shelf {
+    return (depth + layout.shelf_height(center_of(x, y))) * shelf_leveling
+  }
+
   around = depth_or(films, x - 1, y, depth)
     + depth_or(films, x + 1, y, depth)
     + depth_or(films, x, y - 1, depth)

@@ -2,7 +2,7 @@
 //
 // The tile stands on two pegs, above the shelf. One grid covers them all: the tile's rows come
 // first, then those of the gap that drips fall through, and then the shelf's.
-import shading { Camera2d, Vec2, abs, vec2 }
+import shading { Camera2d, Vec2, abs, sin, vec2 }
 
 pub const columns = 240
 pub const rows = 264
@@ -35,6 +35,19 @@ pub fn zone_of(x: Int, y: Int) -> Zone {
 pub fn index_of(x: Int, y: Int) -> Size { y.clamp(0, rows - 1) * columns + x.clamp(0, columns - 1) }
 
 pub fn center_of(x: Int, y: Int) -> Vec2 { vec2(F32(x) + 0.5, F32(y) + 0.5) }
+
+// How far the bottom of the shelf's sag runs, to each side of the middle.
+const flat_reach = 78
+
+// The shelf sags under the drips. This is its height in coats, which is 0 where they land, and
+// rises ever more steeply to a rounded, wavy rim. So a puddle of any depth finds its own edge
+// before it gets to the last cells, which would cut it off straight.
+pub fn shelf_height(at: Vec2) -> F32 {
+  along = max(abs(at.x - columns / 2) - flat_reach, 0) / (columns / 2 - 1 - flat_reach)
+  waves = 0.885 + sin(at.x * 0.09) * 0.08 + sin(at.x * 0.21) * 0.035
+  to_rim = vec2(along, (at.y - shelf_row) / ((rows - shelf_row - 1) * waves)).length()
+  to_rim.powi(3) * 0.5 / max(1 - to_rim, 0.001)
+}
 
 // The shelf is seen from a low angle, so its rows look this tall. They count outward from the line
 // where drips land, and each is drawn both in front of that line and behind it.
