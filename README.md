@@ -7,7 +7,7 @@ carving, and drips on the shelf. Cool it slowly with Zinc Frost in the mix, and 
 
     stet run     # serves it at http://127.0.0.1:8080, for a browser that has WebGPU
     stet prove   # proves the claims
-    stet test    # runs the tests, which takes some minutes, since they draw in software
+    stet test    # runs the tests, which takes some minutes, since they fire whole tiles in software
 
 ## What you can do
 
@@ -32,6 +32,10 @@ the same code that runs on the GPU. The browser, its driver and the compiler are
 - **Every ingredient is conserved.** A tick in the kiln leaves the total of each one exactly as it
   was, counting the tile, the drips, the shelf and the crystals. Brushing gives a cell its whole coat,
   or none of it if the cell is full.
+- **A tick only mixes.** Glaze moves as the same share of every ingredient, each to within a unit.
+  If a neighbor is short of room for one ingredient, the rest wait with it. So if no cell had more
+  than some whole percentage of an ingredient, none has more after the tick, and likewise for less.
+  That's apart from what crystals take and give back, and from rounding of at most 1/250 of a coat.
 - **A cell melts according to its current mixture.** It's molten just when the kiln is at least as hot
   as the melting point of the glaze that it has now.
 - **An unmelted cell passes nothing along.** It gives nothing to a neighbor, and ends the tick with at
@@ -40,16 +44,23 @@ the same code that runs on the GPU. The browser, its driver and the compiler are
   glaze, and gives them back when it dissolves. Neither happens while the cell is unmelted.
 - **Every firing ends cold,** even if its curve is redrawn along the way.
 
-The rest is **only tested**: the formula for a melting point, that molten glaze goes where it's
-asked to, that overlaps run while single glazes don't, that runs dissolve what they cross, that
-glaze stays out of thin air, pooling, dripping, and where and when crystals grow. So are the
-readings, the controls and the picture. The page's tests open it with a GPU and look for powder,
-glass, glowing coils, runs, streaks, pools, threads, puddles and crystals. Nothing checks the
-crazing, the highlights, the crystals' rings, or the frame rate on a real GPU.
+The rest is **only tested**, including these two rules.
+
+- **Rounding doesn't add up over a firing.** Wherever there's a tenth of a coat or more, a reading is
+  within two points of what mixing the brushed glaze could give.
+- **A puddle is rounded at any size.** The shelf sags under the drips, so a puddle finds its own wavy
+  edge, and never gets to the shelf's. What can't drip yet waits in a thick band at the tile's foot.
+
+So are the formula for a melting point, that molten glaze goes where it's asked to, that overlaps run
+while single glazes don't, that runs dissolve what they cross, that glaze stays out of thin air,
+pooling, dripping, and where and when crystals grow, and also the readings, the controls and the
+picture. The page's tests open it with a GPU and look for powder, glass, glowing coils, runs,
+streaks, pools, threads, puddles and crystals. Nothing checks the crazing, the highlights, the
+crystals' rings, or the frame rate on a real GPU.
 
 The picture takes some liberties. A real kiln's glare would hide every color. The finest streaks and
 needles are drawn by noise, where the glaze has run or crystallized. Each row of the shelf is drawn
-twice, in front of the drips and behind them.
+twice, in front of the drips and behind them, and its sag isn't drawn.
 
 ## The code
 
