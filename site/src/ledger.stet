@@ -3,6 +3,7 @@
 import gpu
 import ./cell { Cell, crystal_recipe, is_share_of, parcel, whole }
 import ./mixture { Degrees, Limit, Mixture, ingredient_count }
+import ./rules { are_within, excess_after, only_mixes, parcel_error, step_error, total }
 
 // What one cell is asked to do in one step: give a share of its glaze to each side, and then grow
 // this much crystal.
@@ -45,21 +46,9 @@ pub fn Ledger.add(edit self, coats: gpu.Buffer<Mixture>) {
 pub fn Ledger.step(edit self, plans: gpu.Buffer<Plan>, temperature: Degrees) {
   require plans.size == @cells.size
   claim @cells.size == old @cells.size
-
-  // Every ingredient is conserved.
-  claim every i in 0..ingredient_count {
-    total(@cells.items(), i) == total((old @cells).items(), i)
-  }
-
-  // Melts mingle, and never sort themselves.
+  claim rules.conserves((old @cells).items(), @cells.items())
   claim only_mixes((old @cells).items(), @cells.items())
-
-  // An unmelted cell loses nothing.
-  claim every k, cell in (old @cells).items() {
-    if temperature < mixture.melting_point(cell.glaze) {
-      every i in 0..ingredient_count { @cells.items()[k].holds(i) >= cell.holds(i) }
-    }
-  }
+  claim rules.spares_the_unmelted((old @cells).items(), @cells.items(), temperature)
 
   width = @width
   @spare.each((k, edit next) => {
@@ -68,41 +57,11 @@ pub fn Ledger.step(edit self, plans: gpu.Buffer<Plan>, temperature: Degrees) {
 
   spec step = Step { cells: @cells.items(), plans: plans.items(), width, temperature }
   prove every i in 0..ingredient_count { total(@spare.items(), i) == total(@cells.items(), i) } by {
-    conserves(step, @spare.items(), i)
+    keeps_total(step, @spare.items(), i)
   }
 
   proof mixes(step, @spare.items())
   swap(edit @cells, edit @spare)
-}
-
-// How much of an ingredient there is in all the cells, as glaze or as crystal.
-pub spec fn total(cells: [Cell], i: Int) -> Int {
-  require 0 <= i < ingredient_count
-
-  cells.sum(cell => cell.holds(i))
-}
-
-// How far rounding can take a parcel past a limit, in hundredths of a unit. A cell gives four and
-// gets four, which comes to 1/250 of a coat.
-const parcel_error = 1000
-const step_error = 8 * parcel_error
-
-// Whether every limit that all the cells were within still holds of them all, but for rounding.
-pub spec fn only_mixes(before: [Cell], after: [Cell]) -> Bool {
-  after.size == before.size and every limit: Limit {
-    if are_within(before, limit) {
-      every k, cell in after { excess_after(before[k], cell, limit) <= step_error }
-    }
-  }
-}
-
-spec fn are_within(cells: [Cell], limit: Limit) -> Bool {
-  cells.all(cell => limit.excess(cell.glaze) <= 0)
-}
-
-// A cell's excess, apart from what its crystal has just taken or given back.
-spec fn excess_after(before: Cell, after: Cell, limit: Limit) -> Int {
-  limit.excess(after.glaze) + (after.crystal - before.crystal) * limit.excess(crystal_recipe)
 }
 
 // ## One step
@@ -191,7 +150,7 @@ proof fn nothing_leaves_the_end(step: Step, count: Int, axis: Axis, i: Int) {
   }
 }
 
-proof fn conserves(step: Step, after: [Cell], i: Int) {
+proof fn keeps_total(step: Step, after: [Cell], i: Int) {
   require 0 <= i < ingredient_count, after.size == step.cells.size
   require every k in 0..after.size { identical(after[k], step.cell_after(k)) }
 

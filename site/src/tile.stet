@@ -11,6 +11,7 @@ import ./flow
 import ./layout { columns, rows }
 import ./ledger { Ledger, Plan }
 import ./mixture { Degrees }
+import ./rules
 
 pub type Tile {
   pub readonly carving: Carving,
@@ -40,6 +41,8 @@ pub fn Tile.new(carving: Carving = :plain, seed: u32 = 0) -> Tile {
   }
 }
 
+pub spec fn Tile.cells(self) -> [Cell] { @ledger.cells.items() }
+
 pub fn Tile.cell_at(self, x: Int, y: Int) -> Cell { @ledger.cells.items()[layout.index_of(x, y)] }
 
 pub fn Tile.depth_at(self, x: Int, y: Int) -> F32 { @films.at(x, y).depth }
@@ -52,11 +55,9 @@ pub fn Tile.paint(edit self, edit bristles: Brush, dab: Dab) {
 
 // One tick in the kiln.
 pub fn Tile.fire(edit self, temperature: Degrees) {
-  claim every i in 0..mixture.ingredient_count {
-    ledger.total(@ledger.cells.items(), i) == ledger.total((old @ledger).cells.items(), i)
-  }
-
-  claim ledger.only_mixes((old @ledger).cells.items(), @ledger.cells.items())
+  claim rules.conserves((old self).cells(), @cells())
+  claim rules.only_mixes((old self).cells(), @cells())
+  claim rules.spares_the_unmelted((old self).cells(), @cells(), temperature)
 
   @ticks = @ticks +% 1
   @films.cells.each((k, edit layer) => layer.heat(@ledger.cells.items()[k], temperature))

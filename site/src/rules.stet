@@ -1,0 +1,53 @@
+// What a tick in the kiln may do to the glaze. These only compare the cells before it with the
+// cells after it, and know nothing of how glaze is moved. The ledger and the tile claim them.
+import ./cell { Cell, crystal_recipe }
+import ./mixture { Degrees, Limit, ingredient_count }
+
+// ## Every ingredient is conserved
+
+pub spec fn conserves(before: [Cell], after: [Cell]) -> Bool {
+  every i in 0..ingredient_count { total(after, i) == total(before, i) }
+}
+
+// How much of an ingredient there is in all the cells, as glaze or as crystal.
+pub spec fn total(cells: [Cell], i: Int) -> Int {
+  require 0 <= i < ingredient_count
+
+  cells.sum(cell => cell.holds(i))
+}
+
+// ## Melts mingle, and never sort themselves
+
+// How far rounding can take a parcel past a limit, in hundredths of a unit. A cell gives four and
+// gets four, which comes to 1/250 of a coat.
+pub const parcel_error = 1000
+pub const step_error = 8 * parcel_error
+
+// Whether every limit that all the cells were within still holds of them all, but for rounding.
+pub spec fn only_mixes(before: [Cell], after: [Cell]) -> Bool {
+  after.size == before.size and every limit: Limit {
+    if are_within(before, limit) {
+      every k, cell in after { excess_after(before[k], cell, limit) <= step_error }
+    }
+  }
+}
+
+pub spec fn are_within(cells: [Cell], limit: Limit) -> Bool {
+  cells.all(cell => limit.excess(cell.glaze) <= 0)
+}
+
+// A cell's excess, apart from what its crystal has just taken or given back.
+pub spec fn excess_after(before: Cell, after: Cell, limit: Limit) -> Int {
+  limit.excess(after.glaze) + (after.crystal - before.crystal) * limit.excess(crystal_recipe)
+}
+
+// ## An unmelted cell passes nothing along
+
+// Whether each cell that's too cool to melt still has all of its glaze.
+pub spec fn spares_the_unmelted(before: [Cell], after: [Cell], temperature: Degrees) -> Bool {
+  after.size == before.size and every k, cell in before {
+    if temperature < mixture.melting_point(cell.glaze) {
+      every i in 0..ingredient_count { after[k].holds(i) >= cell.holds(i) }
+    }
+  }
+}
