@@ -49,6 +49,7 @@ pub fn Ledger.step(edit self, plans: gpu.Buffer<Plan>, temperature: Degrees) {
   claim rules.conserves((old @cells).items(), @cells.items())
   claim only_mixes((old @cells).items(), @cells.items())
   claim rules.spares_the_unmelted((old @cells).items(), @cells.items(), temperature)
+  claim rules.crystallizes_only_melts((old @cells).items(), @cells.items(), temperature)
 
   width = @width
   @spare.each((k, edit next) => {
@@ -101,8 +102,10 @@ fn Step.cell_after(self, k: Size) -> Cell {
   }
 
   claim if not @cells[k].is_molten(@temperature) {
-    every i in 0..ingredient_count { result.holds(i) >= @cells[k].holds(i) }
+    every i in 0..ingredient_count { result.glaze[i] >= @cells[k].glaze[i] }
   }
+
+  claim result.crystal == @cells[k].crystal or rules.stayed_molten(@cells[k], result, @temperature)
 
   (left, right) = (@crossing(k - 1, :across), @crossing(k, :across))
   (above, below) = (@crossing(k - @width, :down), @crossing(k, :down))
@@ -113,7 +116,8 @@ fn Step.cell_after(self, k: Size) -> Cell {
     glaze[i] = @cells[k].glaze[i] - given + received
   }
 
-  Cell(glaze, crystal: @cells[k].crystal).crystallized(@plans[k].growth, @temperature)
+  growth = if @cells[k].is_molten(@temperature) { @plans[k].growth } else { 0 }
+  Cell(glaze, crystal: @cells[k].crystal).crystallized(growth, @temperature)
 }
 
 // ## Why a step conserves every ingredient

@@ -38,3 +38,15 @@ test "a crystal grows out of the glaze in its own cell" {
   expect ledger.cells.items().map(it => it.crystal) == [0, 0, 0, 0, 100, 0, 0, 0, 0]
   expect ledger.cells.items()[4].glaze == [400, 0, 0, 0, 100, 0, 0, 0, 0, 0, 0]
 }
+
+test "a cell that a run has just dissolved grows no crystal until the next step" {
+  var ledger = spot_of([500, 0, 0, 0, 20, 0, 0, 0, 0, 0, 0])
+  runny: Mixture = [45_000, 16_000, 18_000, 8000, 0, 0, 0, 0, 0, 0, 0]
+  ledger.add(gpu.Buffer.filled_by(9, k => if k == 1 { runny } else { mixture.nothing }))
+  expect not ledger.cells.items()[4].is_molten(1050)
+
+  ledger.step(for_all(Plan { down: eighth, growth: 5 }), 1050)
+  expect ledger.cells.items()[4].is_molten(1050) and ledger.cells.items()[4].crystal == 0
+  ledger.step(for_all(Plan { growth: 5 }), 1050)
+  expect ledger.cells.items()[4].crystal == 5
+}

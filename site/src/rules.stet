@@ -1,7 +1,7 @@
 // What a tick in the kiln may do to the glaze. These only compare the cells before it with the
 // cells after it, and know nothing of how glaze is moved. The ledger and the tile claim them.
 import ./cell { Cell, crystal_recipe }
-import ./mixture { Degrees, Limit, ingredient_count }
+import ./mixture { Degrees, Limit, Mixture, ingredient_count }
 
 // ## Every ingredient is conserved
 
@@ -47,7 +47,25 @@ pub spec fn excess_after(before: Cell, after: Cell, limit: Limit) -> Int {
 pub spec fn spares_the_unmelted(before: [Cell], after: [Cell], temperature: Degrees) -> Bool {
   after.size == before.size and every k, cell in before {
     if temperature < mixture.melting_point(cell.glaze) {
-      every i in 0..ingredient_count { after[k].holds(i) >= cell.holds(i) }
+      every i in 0..ingredient_count { after[k].glaze[i] >= cell.glaze[i] }
+    }
+  }
+}
+
+// ## Crystals change only in a melt
+
+// Whether each cell whose crystal grew or dissolved was molten, both when the tick began and with
+// the mixture that it had once it had traded with its neighbors.
+pub spec fn crystallizes_only_melts(before: [Cell], after: [Cell], temperature: Degrees) -> Bool {
+  after.size == before.size and every k, cell in before {
+    after[k].crystal == cell.crystal or stayed_molten(cell, after[k], temperature)
+  }
+}
+
+pub spec fn stayed_molten(before: Cell, after: Cell, temperature: Degrees) -> Bool {
+  temperature >= mixture.melting_point(before.glaze) and any traded: Mixture {
+    temperature >= mixture.melting_point(traded) and every i in 0..ingredient_count {
+      traded[i] + before.crystal * crystal_recipe[i] == after.holds(i)
     }
   }
 }
