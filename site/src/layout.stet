@@ -18,7 +18,7 @@ pub fn is_on_tile(x: Int, y: Int) -> Bool { tile_left <= x < tile_right and 0 <=
 // Glaze that reaches the tile's foot runs along it to the nearest low point, and drips from there.
 // This is that point's column.
 pub fn spout_near(x: Int) -> Int {
-  lane = (x.clamp(32, 207) - 32) / 16
+  lane = i32(x.clamp(32, 207) - 32) / 16
   36 + lane * 16 + lane * 5 % 9
 }
 
@@ -32,6 +32,11 @@ pub fn zone_of(x: Int, y: Int) -> Zone {
 }
 
 // Cells are numbered in rows from the top.
+pub const cell_count = columns * rows
+pub type Index = Int where 0 <= it < cell_count
+
+pub fn is_thin_air(k: Index) -> Bool { zone_of(k % columns, k / columns) == :nowhere }
+
 pub fn index_of(x: Int, y: Int) -> Size { y.clamp(0, rows - 1) * columns + x.clamp(0, columns - 1) }
 
 pub fn center_of(x: Int, y: Int) -> Vec2 { vec2(F32(x) + 0.5, F32(y) + 0.5) }

@@ -11,3 +11,14 @@ test "a point on the wall or below the shelf shows a cell that glaze can't reach
     expect zone_of(x, y) == :nowhere
   }
 }
+
+// The claims about thin air take these places from the layout, so they're written out again here.
+test "all is thin air but the tile, eleven drips and the shelf" {
+  drips = [36, 57, 69, 90, 102, 123, 135, 156, 168, 180, 201]
+  for y in 0..264 {
+    for x in 0..240 {
+      has_support = if y < 214 { 16 <= x < 224 } else { y >= 240 or drips.has(x) }
+      expect is_thin_air(y * 240 + x) != has_support
+    }
+  }
+}

@@ -2,6 +2,7 @@
 // in floats if they please, but only this one moves it. So its rules hold whatever they ask for.
 import gpu
 import ./cell { Cell, crystal_recipe, is_share_of, parcel, whole }
+import ./layout { Index, cell_count, columns, is_thin_air }
 import ./mixture { Degrees, Limit, Mixture, ingredient_count }
 import ./rules { are_within, excess_after, only_mixes, parcel_error, step_error, total }
 
@@ -16,47 +17,43 @@ pub data Plan {
   growth: i32 = 0,
 }
 
-pub type Span = Int where 1 <= it <= 4096
+// Each step works out the new cells from the old, so the two buffers take turns.
+pub type Ledger { pub readonly cells: gpu.Buffer<Cell>, spare: gpu.Buffer<Cell> }
+  where cells.size == cell_count and spare.size == cell_count
 
-// The cells come in rows from the top. Each step works out the new cells from the old, so the two
-// buffers take turns.
-pub type Ledger {
-  pub readonly width: Span,
-  pub readonly cells: gpu.Buffer<Cell>,
-  spare: gpu.Buffer<Cell>,
-} where cells.size == spare.size
+pub fn Ledger.new() -> Ledger {
+  claim rules.is_bare(result.cells.items())
 
-pub fn Ledger.new(width: Span, height: Span) -> Ledger {
-  bare = gpu.Buffer.filled_by(width * height, _ => Cell(mixture.nothing))
-  Ledger { width, cells: bare, spare: bare }
+  bare = gpu.Buffer.filled_by(cell_count, _ => Cell(mixture.nothing))
+  Ledger { cells: bare, spare: bare }
 }
 
 // Brushes one coat on each cell.
 pub fn Ledger.add(edit self, coats: gpu.Buffer<Mixture>) {
-  require coats.size == @cells.size
-  claim @cells.size == old @cells.size
+  require coats.size == cell_count
   claim every k, cell in (old @cells).items() {
-    identical(@cells.items()[k], cell.coated(coats.items()[k]))
+    identical(@cells.items()[k], if is_thin_air(k) { cell } else { cell.coated(coats.items()[k]) })
   }
 
-  @cells.each((k, edit cell) => { cell = cell.coated(coats.items()[k]) })
+  @cells.each((k, edit cell) => {
+    if not is_thin_air(k) { cell = cell.coated(coats.items()[k]) }
+  })
 }
 
 // Carries out as much of every cell's plan as the rules allow.
 pub fn Ledger.step(edit self, plans: gpu.Buffer<Plan>, temperature: Degrees) {
-  require plans.size == @cells.size
-  claim @cells.size == old @cells.size
+  require plans.size == cell_count
   claim rules.conserves((old @cells).items(), @cells.items())
   claim only_mixes((old @cells).items(), @cells.items())
+  claim rules.avoids_thin_air((old @cells).items(), @cells.items())
   claim rules.spares_the_unmelted((old @cells).items(), @cells.items(), temperature)
   claim rules.crystallizes_only_melts((old @cells).items(), @cells.items(), temperature)
 
-  width = @width
   @spare.each((k, edit next) => {
-    next = Step { cells: @cells.items(), plans: plans.items(), width, temperature }.cell_after(k)
+    next = Step { cells: @cells.items(), plans: plans.items(), temperature }.cell_after(k)
   })
 
-  spec step = Step { cells: @cells.items(), plans: plans.items(), width, temperature }
+  spec step = Step { cells: @cells.items(), plans: plans.items(), temperature }
   prove every i in 0..ingredient_count { total(@spare.items(), i) == total(@cells.items(), i) } by {
     keeps_total(step, @spare.items(), i)
   }
@@ -67,22 +64,29 @@ pub fn Ledger.step(edit self, plans: gpu.Buffer<Plan>, temperature: Degrees) {
 
 // ## One step
 
-data Step { cells: [Cell], plans: [Plan], width: Span, temperature: Degrees }
-  where plans.size == cells.size
+data Step { cells: [Cell], plans: [Plan], temperature: Degrees }
+  where cells.size == cell_count and plans.size == cell_count
 
 type Axis = across | down
 
 // The two parcels that cross the edge between a cell and the one to its right or below it.
 data Crossing { forward: Mixture = mixture.nothing, back: Mixture = mixture.nothing }
 
-fn Step.stride(self, axis: Axis) -> Span {
-  if axis == :across { 1 } else { @width }
+fn Axis.stride(self) -> Int {
+  if self == :across { 1 } else { columns }
+}
+
+// Whether glaze can cross the edge after a cell. The end of one row doesn't touch the next row.
+fn is_open(first: Int, axis: Axis) -> Bool {
+  if first < 0 or first >= cell_count - axis.stride() { return false }
+  if axis == :across and first % columns == columns - 1 { return false }
+  not is_thin_air(first) and not is_thin_air(first + axis.stride())
 }
 
 // The cells on both sides of an edge call this, so what one gives is just what the other gets.
 fn Step.crossing(self, first: Int, axis: Axis) -> Crossing {
-  if first < 0 or first >= @cells.size - @stride(axis) { return Crossing {} }
-  second = first + @stride(axis)
+  if not is_open(first, axis) { return Crossing {} }
+  second = first + axis.stride()
   (forward, back) = match axis {
     :across => (@plans[first].right, @plans[second].left)
     :down => (@plans[first].down, @plans[second].up)
@@ -95,8 +99,11 @@ fn Step.crossing(self, first: Int, axis: Axis) -> Crossing {
   }
 }
 
-fn Step.cell_after(self, k: Size) -> Cell {
-  require k < @cells.size
+fn Step.cell_after(self, k: Index) -> Cell {
+  claim if is_thin_air(k) {
+    every i in 0..ingredient_count { result.holds(i) == @cells[k].holds(i) }
+  }
+
   claim every i in 0..ingredient_count {
     result.holds(i) == @cells[k].holds(i) + @gain(k, :across, i) + @gain(k, :down, i)
   }
@@ -108,7 +115,7 @@ fn Step.cell_after(self, k: Size) -> Cell {
   claim result.crystal == @cells[k].crystal or rules.stayed_molten(@cells[k], result, @temperature)
 
   (left, right) = (@crossing(k - 1, :across), @crossing(k, :across))
-  (above, below) = (@crossing(k - @width, :down), @crossing(k, :down))
+  (above, below) = (@crossing(k - columns, :down), @crossing(k, :down))
   var glaze = @cells[k].glaze
   for i in 0..ingredient_count {
     given = left.back[i] + right.forward[i] + above.back[i] + below.forward[i]
@@ -124,16 +131,22 @@ fn Step.cell_after(self, k: Size) -> Cell {
 // A cell gains what crosses the edge before it, and loses what crosses the edge after it. So in a
 // sum over all the cells, every edge is counted once each way.
 
+spec fn Crossing.net(self, i: Int) -> Int {
+  require 0 <= i < ingredient_count
+
+  @forward[i] - @back[i]
+}
+
 spec fn Step.flow(self, first: Int, axis: Axis, i: Int) -> Int {
   require 0 <= i < ingredient_count
 
-  @crossing(first, axis).forward[i] - @crossing(first, axis).back[i]
+  @crossing(first, axis).net(i)
 }
 
 spec fn Step.gain(self, k: Size, axis: Axis, i: Int) -> Int {
   require 0 <= i < ingredient_count
 
-  @flow(k - @stride(axis), axis, i) - @flow(k, axis, i)
+  @flow(k - axis.stride(), axis, i) - @flow(k, axis, i)
 }
 
 // All that flows on from the first `count` cells.
@@ -145,13 +158,11 @@ spec fn Step.outflow(self, count: Int, axis: Axis, i: Int) -> Int {
 }
 
 proof fn nothing_leaves_the_end(step: Step, count: Int, axis: Axis, i: Int) {
-  require 0 <= i < ingredient_count, count >= step.cells.size - step.stride(axis)
-  claim step.outflow(count, axis, i) == step.outflow(step.cells.size - step.stride(axis), axis, i)
-  decreases count - step.cells.size + step.stride(axis)
+  require 0 <= i < ingredient_count, count >= step.cells.size - axis.stride()
+  claim step.outflow(count, axis, i) == step.outflow(step.cells.size - axis.stride(), axis, i)
+  decreases count - step.cells.size + axis.stride()
 
-  if count > step.cells.size - step.stride(axis) {
-    nothing_leaves_the_end(step, count - 1, axis, i)
-  }
+  if count > step.cells.size - axis.stride() { nothing_leaves_the_end(step, count - 1, axis, i) }
 }
 
 proof fn keeps_total(step: Step, after: [Cell], i: Int) {
@@ -169,7 +180,7 @@ proof fn keeps_total(step: Step, after: [Cell], i: Int) {
       == total(step.cells[..n], i)
         + step.outflow(n - 1, :across, i)
         - step.outflow(n, :across, i)
-        + step.outflow(n - step.width, :down, i)
+        + step.outflow(n - columns, :down, i)
         - step.outflow(n, :down, i)
   }
 
@@ -208,15 +219,15 @@ proof fn crossing_is_fair(step: Step, first: Int, axis: Axis, limit: Limit) {
   require are_within(step.cells, limit)
 
   spec crossing = step.crossing(first, axis)
-  spec second = first + step.stride(axis)
-  claim if 0 <= first and second < step.cells.size {
+  spec second = first + axis.stride()
+  claim if is_open(first, axis) {
     is_fair(crossing.forward, step.cells[first].glaze, limit)
       and is_fair(crossing.back, step.cells[second].glaze, limit)
   } else {
     limit.excess(crossing.forward) == 0 and limit.excess(crossing.back) == 0
   }
 
-  if 0 <= first and second < step.cells.size {
+  if is_open(first, axis) {
     any_share_is_fair(crossing.forward, step.cells[first].glaze, limit)
 
     // And the same in the other direction.
@@ -239,26 +250,49 @@ spec fn Crossing.bulk(self) -> Int { @forward.sum() - @back.sum() }
 
 spec fn Crossing.excess(self, limit: Limit) -> Int { limit.excess(@forward) - limit.excess(@back) }
 
-proof fn cell_stays_within(step: Step, k: Size, limit: Limit) {
-  require k < step.cells.size, are_within(step.cells, limit)
-  claim excess_after(step.cells[k], step.cell_after(k), limit) <= step_error
+proof fn excess_adds_up(
+  before: Cell,
+  after: Cell,
+  left: Crossing,
+  right: Crossing,
+  above: Crossing,
+  below: Crossing,
+  limit: Limit,
+) {
+  require every i in 0..ingredient_count {
+    after.holds(i) == before.holds(i) + left.net(i) - right.net(i) + above.net(i) - below.net(i)
+  }
 
-  (before, after, i) = (step.cells[k], step.cell_after(k), Int(limit.ingredient))
-  (left, right) = (step.crossing(k - 1, :across), step.crossing(k, :across))
-  (above, below) = (step.crossing(k - step.width, :down), step.crossing(k, :down))
-  prove after.holds(i) == before.holds(i) + step.gain(k, :across, i) + step.gain(k, :down, i)
-  prove after.glaze.sum() + (after.crystal - before.crystal) * crystal_recipe.sum()
-    == before.glaze.sum() + left.bulk() - right.bulk() + above.bulk() - below.bulk()
-  prove excess_after(before, after, limit)
+  claim excess_after(before, after, limit)
     == limit.excess(before.glaze)
       + left.excess(limit)
       - right.excess(limit)
       + above.excess(limit)
       - below.excess(limit)
 
+  i = Int(limit.ingredient)
+  prove after.holds(i) == before.holds(i) + left.net(i) - right.net(i) + above.net(i) - below.net(i)
+  prove after.glaze.sum() + (after.crystal - before.crystal) * crystal_recipe.sum()
+    == before.glaze.sum() + left.bulk() - right.bulk() + above.bulk() - below.bulk()
+}
+
+proof fn cell_stays_within(step: Step, k: Index, limit: Limit) {
+  require are_within(step.cells, limit)
+  claim excess_after(step.cells[k], step.cell_after(k), limit) <= step_error
+
+  excess_adds_up(
+    step.cells[k],
+    step.cell_after(k),
+    step.crossing(k - 1, :across),
+    step.crossing(k, :across),
+    step.crossing(k - columns, :down),
+    step.crossing(k, :down),
+    limit,
+  )
+
   crossing_is_fair(step, k - 1, :across, limit)
   crossing_is_fair(step, k, :across, limit)
-  crossing_is_fair(step, k - step.width, :down, limit)
+  crossing_is_fair(step, k - columns, :down, limit)
   crossing_is_fair(step, k, :down, limit)
 }
 

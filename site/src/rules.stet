@@ -1,6 +1,7 @@
 // What a tick in the kiln may do to the glaze. These only compare the cells before it with the
 // cells after it, and know nothing of how glaze is moved. The ledger and the tile claim them.
 import ./cell { Cell, crystal_recipe }
+import ./layout { cell_count }
 import ./mixture { Degrees, Limit, Mixture, ingredient_count }
 
 // ## Every ingredient is conserved
@@ -39,6 +40,24 @@ pub spec fn are_within(cells: [Cell], limit: Limit) -> Bool {
 // A cell's excess, apart from what its crystal has just taken or given back.
 pub spec fn excess_after(before: Cell, after: Cell, limit: Limit) -> Int {
   limit.excess(after.glaze) + (after.crystal - before.crystal) * limit.excess(crystal_recipe)
+}
+
+// ## Glaze stays out of thin air
+// A tile starts bare, and nothing that's done to it adds to a cell that's off the tile, the drips
+// and the shelf.
+
+pub spec fn is_bare(cells: [Cell]) -> Bool {
+  every cell in cells {
+    every i in 0..ingredient_count { cell.holds(i) == 0 }
+  }
+}
+
+pub spec fn avoids_thin_air(before: [Cell], after: [Cell]) -> Bool {
+  before.size == after.size == cell_count and every k in 0..cell_count {
+    if layout.is_thin_air(k) {
+      every i in 0..ingredient_count { after[k].holds(i) == before[k].holds(i) }
+    }
+  }
 }
 
 // ## An unmelted cell passes nothing along

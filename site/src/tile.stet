@@ -8,7 +8,7 @@ import ./cell { Cell }
 import ./crystals { Bloom }
 import ./film { Film }
 import ./flow
-import ./layout { columns, rows }
+import ./layout { cell_count, columns, rows }
 import ./ledger { Ledger, Plan }
 import ./mixture { Degrees }
 import ./rules
@@ -22,20 +22,22 @@ pub type Tile {
   plans: gpu.Buffer<Plan>,
   grain: F32,
   ticks: u32,
-} where ledger.cells.size == columns * rows and plans.size == columns * rows
+} where plans.size == cell_count
 
 // The seed decides where its crystals will start, and which lanes of its clay are slippery.
 pub fn Tile.new(carving: Carving = :plain, seed: u32 = 0) -> Tile {
+  claim rules.is_bare(result.cells())
+
   var films = Grid.filled(columns, rows, Film {})
   films.update((x, y, edit layer) => { layer.hollow = carving.hollow(layout.center_of(x, y)) })
   blooms = Grid.filled(columns, rows, Bloom {})
   Tile {
     carving,
-    ledger: Ledger(columns, rows),
+    ledger: Ledger(),
     films,
     blooms,
     spare_blooms: blooms,
-    plans: gpu.Buffer.filled_by(columns * rows, _ => Plan {}),
+    plans: gpu.Buffer.filled_by(cell_count, _ => Plan {}),
     grain: F32(seed % 1000),
     ticks: seed,
   }
@@ -48,6 +50,8 @@ pub fn Tile.cell_at(self, x: Int, y: Int) -> Cell { @ledger.cells.items()[layout
 pub fn Tile.depth_at(self, x: Int, y: Int) -> F32 { @films.at(x, y).depth }
 
 pub fn Tile.paint(edit self, edit bristles: Brush, dab: Dab) {
+  claim rules.avoids_thin_air((old self).cells(), @cells())
+
   bristles.touch(dab, @carving)
   @ledger.add(bristles.coats)
   @films.cells.each((k, edit layer) => layer.cover(@ledger.cells.items()[k]))
@@ -57,6 +61,7 @@ pub fn Tile.paint(edit self, edit bristles: Brush, dab: Dab) {
 pub fn Tile.fire(edit self, temperature: Degrees) {
   claim rules.conserves((old self).cells(), @cells())
   claim rules.only_mixes((old self).cells(), @cells())
+  claim rules.avoids_thin_air((old self).cells(), @cells())
   claim rules.spares_the_unmelted((old self).cells(), @cells(), temperature)
   claim rules.crystallizes_only_melts((old self).cells(), @cells(), temperature)
 
@@ -82,7 +87,7 @@ fn rounding(k: Int, tick: u32) -> i32 {
 }
 
 fn Tile.plan_crystals(edit self, temperature: Degrees) {
-  seed = @ticks *% u32(columns * rows)
+  seed = @ticks *% u32(cell_count)
   @spare_blooms.update((x, y, edit bloom) => {
     k = layout.index_of(x, y)
     here = @ledger.cells.items()[k]
