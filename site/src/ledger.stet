@@ -2,7 +2,7 @@
 // in floats if they please, but only this one moves it. So its rules hold whatever they ask for.
 import gpu
 import ./cell { Cell, crystal_recipe, is_share_of, parcel, whole }
-import ./layout { Index, cell_count, columns, is_thin_air }
+import ./layout { Index, cell_count, columns, is_thin_air, rows }
 import ./mixture { Degrees, Limit, Mixture, ingredient_count }
 import ./rules { are_within, excess_after, only_mixes, parcel_error, step_error, total }
 
@@ -47,7 +47,9 @@ pub fn Ledger.step(edit self, plans: gpu.Buffer<Plan>, temperature: Degrees) {
   claim only_mixes((old @cells).items(), @cells.items())
   claim rules.avoids_thin_air((old @cells).items(), @cells.items())
   claim rules.spares_the_unmelted((old @cells).items(), @cells.items(), temperature)
+  claim rules.comes_from_molten_neighbors((old @cells).items(), @cells.items(), temperature)
   claim rules.crystallizes_only_melts((old @cells).items(), @cells.items(), temperature)
+  claim follows(plans.items(), (old @cells).items(), @cells.items(), temperature)
 
   @spare.each((k, edit next) => {
     next = Step { cells: @cells.items(), plans: plans.items(), temperature }.cell_after(k)
@@ -60,6 +62,37 @@ pub fn Ledger.step(edit self, plans: gpu.Buffer<Plan>, temperature: Degrees) {
 
   proof mixes(step, @spare.items())
   swap(edit @cells, edit @spare)
+}
+
+// Whether each cell has traded one parcel each way with each of its neighbors, of the share that
+// was planned, and has gained or lost nothing else.
+pub spec fn follows(plans: [Plan], before: [Cell], after: [Cell], temperature: Degrees) -> Bool {
+  plans.size == before.size == after.size == cell_count and every k in 0..cell_count {
+    every i in 0..ingredient_count {
+      after[k].holds(i) - before[k].holds(i)
+        == Step { cells: before, plans, temperature }.planned_gain(k, i)
+    }
+  }
+}
+
+spec fn Step.planned_gain(self, k: Index, i: Int) -> Int {
+  require 0 <= i < ingredient_count
+
+  (x, y, all) = (k % columns, k / columns, @plans)
+  (if x > 0 { @trade(k, k - 1, all[k].left, all[k - 1].right, i) } else { 0 })
+    + (if x < columns - 1 { @trade(k, k + 1, all[k].right, all[k + 1].left, i) } else { 0 })
+    + (if y > 0 { @trade(k, k - columns, all[k].up, all[k - columns].down, i) } else { 0 })
+    + (if y < rows - 1 { @trade(k, k + columns, all[k].down, all[k + columns].up, i) } else { 0 })
+}
+
+// What a cell gains by giving one share to a neighbor, and getting another back.
+spec fn Step.trade(self, k: Index, other: Index, given: i32, gotten: i32, i: Int) -> Int {
+  require 0 <= i < ingredient_count
+
+  if is_thin_air(k) or is_thin_air(other) { return 0 }
+  rounding = @plans[min(k, other)].rounding
+  parcel(@cells[other], @cells[k], gotten, rounding, @temperature)[i]
+    - parcel(@cells[k], @cells[other], given, rounding, @temperature)[i]
 }
 
 // ## One step

@@ -1,7 +1,7 @@
 // What a tick in the kiln may do to the glaze. These only compare the cells before it with the
 // cells after it, and know nothing of how glaze is moved. The ledger and the tile claim them.
 import ./cell { Cell, crystal_recipe }
-import ./layout { cell_count }
+import ./layout { cell_count, columns, rows }
 import ./mixture { Degrees, Limit, Mixture, ingredient_count }
 
 // ## Every ingredient is conserved
@@ -69,6 +69,37 @@ pub spec fn spares_the_unmelted(before: [Cell], after: [Cell], temperature: Degr
       every i in 0..ingredient_count { after[k].glaze[i] >= cell.glaze[i] }
     }
   }
+}
+
+// Whether no cell has gained more of an ingredient than a quarter of what its four neighbors had,
+// counting just those that were molten. So glaze never jumps, and never comes from an unmelted
+// cell.
+pub spec fn comes_from_molten_neighbors(
+  before: [Cell],
+  after: [Cell],
+  temperature: Degrees,
+) -> Bool {
+  before.size == after.size == cell_count and every k in 0..cell_count {
+    every i in 0..ingredient_count {
+      4 * (after[k].holds(i) - before[k].holds(i)) <= melt_around(before, k, i, temperature)
+    }
+  }
+}
+
+pub spec fn melt_around(cells: [Cell], k: layout.Index, i: Int, temperature: Degrees) -> Int {
+  require cells.size == cell_count, 0 <= i < ingredient_count
+
+  (x, y) = (k % columns, k / columns)
+  (if x > 0 { melt_in(cells[k - 1], i, temperature) } else { 0 })
+    + (if x < columns - 1 { melt_in(cells[k + 1], i, temperature) } else { 0 })
+    + (if y > 0 { melt_in(cells[k - columns], i, temperature) } else { 0 })
+    + (if y < rows - 1 { melt_in(cells[k + columns], i, temperature) } else { 0 })
+}
+
+spec fn melt_in(cell: Cell, i: Int, temperature: Degrees) -> Int {
+  require 0 <= i < ingredient_count
+
+  if temperature >= mixture.melting_point(cell.glaze) { cell.glaze[i] } else { 0 }
 }
 
 // ## Crystals change only in a melt

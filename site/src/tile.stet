@@ -63,7 +63,9 @@ pub fn Tile.fire(edit self, temperature: Degrees) {
   claim rules.only_mixes((old self).cells(), @cells())
   claim rules.avoids_thin_air((old self).cells(), @cells())
   claim rules.spares_the_unmelted((old self).cells(), @cells(), temperature)
+  claim rules.comes_from_molten_neighbors((old self).cells(), @cells(), temperature)
   claim rules.crystallizes_only_melts((old self).cells(), @cells(), temperature)
+  claim ledger.follows(@plans.items(), (old self).cells(), @cells(), temperature)
 
   @ticks = @ticks +% 1
   @films.cells.each((k, edit layer) => layer.heat(@ledger.cells.items()[k], temperature))
