@@ -3,7 +3,8 @@
 import extra/undo { History }
 import ./brush { Brush, Dab }
 import ./carving { Carving }
-import ./mixture { Degrees }
+import ./curve { Curve }
+import ./kiln { Kiln }
 import ./tile { Tile }
 
 // Each version takes about 12 MB of the GPU's memory.
@@ -28,4 +29,4 @@ pub fn Bench.carry_out(edit self, job: Job) {
 
 pub fn Bench.can_undo(self) -> Bool { @history.can_undo() }
 
-pub fn Bench.fire(edit self, temperature: Degrees) { @tile.fire(temperature) }
+pub fn Bench.advance(edit self, edit kiln: Kiln, plan: Curve) { @tile.advance(edit kiln, plan) }

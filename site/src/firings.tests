@@ -31,11 +31,7 @@ fn fired(take tile: Tile, preset: Preset) -> Tile {
   var kiln = Kiln()
   kiln.light()
   curve = preset.curve()
-  while kiln.stage != :idle {
-    kiln.advance(curve)
-    if kiln.can_melt() { tile.fire(i32(kiln.temperature)) }
-  }
-
+  while kiln.stage != :idle { tile.advance(edit kiln, curve) }
   tile
 }
 

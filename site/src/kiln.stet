@@ -1,6 +1,6 @@
 // The kiln, which follows a curve one tick at a time and then cools to the room's temperature.
 import ./curve { Curve, Heat, Tick, last_tick, room_temperature }
-import ./mixture { lowest_melting_point }
+import ./mixture { Mixture, lowest_melting_point }
 
 // The most that the temperature changes in a tick, however steep the curve is.
 const fastest_change = 4
@@ -29,7 +29,12 @@ pub fn Kiln.switch_off(edit self) {
   if @stage == :firing { @stage = :cooling }
 }
 
-pub fn Kiln.can_melt(self) -> Bool { @temperature >= lowest_melting_point }
+pub fn Kiln.can_melt(self) -> Bool {
+  // The tile isn't fired unless this is true, so it mustn't miss any melt.
+  claim result or every glaze: Mixture { @temperature < mixture.melting_point(glaze) }
+
+  @temperature >= lowest_melting_point
+}
 
 pub fn Kiln.advance(edit self, curve: Curve) {
   // Every firing ends, even if its curve is redrawn along the way.

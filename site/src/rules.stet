@@ -4,6 +4,15 @@ import ./cell { Cell, crystal_recipe }
 import ./layout { cell_count, columns, rows }
 import ./mixture { Degrees, Limit, Mixture, ingredient_count }
 
+pub spec fn allow_tick(before: [Cell], after: [Cell], temperature: Degrees) -> Bool {
+  conserves(before, after)
+    and only_mixes(before, after)
+    and avoids_thin_air(before, after)
+    and spares_the_unmelted(before, after, temperature)
+    and comes_from_molten_neighbors(before, after, temperature)
+    and crystallizes_only_melts(before, after, temperature)
+}
+
 // ## Every ingredient is conserved
 
 pub spec fn conserves(before: [Cell], after: [Cell]) -> Bool {

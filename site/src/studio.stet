@@ -127,8 +127,7 @@ task play {
     last_frame = now
     while ticks_due >= 1.0 {
       ticks_due -= 1.0
-      @kiln.advance(@plan)
-      if @kiln.can_melt() { bench.fire(i32(@kiln.temperature)) }
+      bench.advance(edit @kiln, @plan)
     }
 
     if not take_readings.running {

@@ -6,8 +6,10 @@ import ./brush { Brush, Dab }
 import ./carving { Carving }
 import ./cell { Cell }
 import ./crystals { Bloom }
+import ./curve { Curve }
 import ./film { Film }
 import ./flow
+import ./kiln { Kiln }
 import ./layout { cell_count, columns, rows }
 import ./ledger { Ledger, Plan }
 import ./mixture { Degrees }
@@ -57,14 +59,17 @@ pub fn Tile.paint(edit self, edit bristles: Brush, dab: Dab) {
   @films.cells.each((k, edit layer) => layer.cover(@ledger.cells.items()[k]))
 }
 
+// Moves the kiln on by a tick, and fires the tile at the temperature that the kiln then shows.
+pub fn Tile.advance(edit self, edit kiln: Kiln, curve: Curve) {
+  claim rules.allow_tick((old self).cells(), @cells(), i32(kiln.temperature))
+
+  kiln.advance(curve)
+  if kiln.can_melt() { @fire(i32(kiln.temperature)) }
+}
+
 // One tick in the kiln.
 pub fn Tile.fire(edit self, temperature: Degrees) {
-  claim rules.conserves((old self).cells(), @cells())
-  claim rules.only_mixes((old self).cells(), @cells())
-  claim rules.avoids_thin_air((old self).cells(), @cells())
-  claim rules.spares_the_unmelted((old self).cells(), @cells(), temperature)
-  claim rules.comes_from_molten_neighbors((old self).cells(), @cells(), temperature)
-  claim rules.crystallizes_only_melts((old self).cells(), @cells(), temperature)
+  claim rules.allow_tick((old self).cells(), @cells(), temperature)
   claim ledger.follows(@plans.items(), (old self).cells(), @cells(), temperature)
 
   @ticks = @ticks +% 1

@@ -1,5 +1,4 @@
 import shading { vec2 }
-import ./curve
 import ./glazes { Glaze }
 import ./mixture
 
@@ -63,6 +62,25 @@ test "two stiff glazes stay put, even in two coats, but run where they overlap" 
   hold(edit tile, 1200, 600)
   expect lowest_glaze(tile, 50) < 60 and lowest_glaze(tile, 120) < 60
   expect lowest_glaze(tile, 190) > 68
+}
+
+// Leaves the kiln at this temperature, once it has had the time to get there.
+fn soak(edit tile: Tile, heat: curve.Heat) {
+  var oven = Kiln()
+  oven.light()
+  plan = Curve.through([(1, heat), (curve.last_point, heat)])
+  for _ in 0..250 { tile.advance(edit oven, plan) }
+  expect oven.temperature == heat
+}
+
+test "a tile in the kiln is untouched just below its melting point, and moves just above it" {
+  set_time_limit(10m)
+  glazed = painted([spot(:cobalt, 1, 120, 40)])
+  var cooler = copy glazed, hotter = copy glazed
+  soak(edit cooler, 1142)
+  soak(edit hotter, 1146)
+  expect cooler.ledger.cells.items() == glazed.ledger.cells.items()
+  expect hotter.ledger.cells.items() != glazed.ledger.cells.items()
 }
 
 // How much of each ingredient these rows hold.
