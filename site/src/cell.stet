@@ -33,6 +33,7 @@ pub spec fn Cell.holds(self, i: Int) -> Int {
 pub fn Cell.coated(self, coat: Mixture) -> Cell {
   spec has_room = every i in 0..ingredient_count { @glaze[i] + coat[i] <= capacity }
 
+  claim result.crystal == @crystal
   claim every i in 0..ingredient_count {
     result.holds(i) == @holds(i) + (if has_room { coat[i] } else { 0 })
   }

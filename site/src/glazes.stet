@@ -13,9 +13,12 @@ pub table Glaze | label: Str    | swatch: Literal | note: Str {
   clear         | "Honey Clear" | "#e2b45e"       | "The only one that runs by itself."
 }
 
+type Parts = i32 where 0 <= it <= 100
+pub type Recipe = [Parts; mixture.ingredient_count]
+
 // Each recipe is in parts of a hundred, in the order of the ingredients: silica, boron, soda, lime,
 // zinc, clay, iron, copper, cobalt, chrome and rutile.
-pub table recipe(glaze: Glaze) -> Mixture {
+pub table recipe(glaze: Glaze) -> Recipe {
   :tenmoku => [63, 0, 0, 14, 0, 12, 11, 0, 0, 0, 0]
   :cobalt  => [66, 4, 14, 0, 0, 11, 0, 0, 5, 0, 0]
   :lagoon  => [68, 0, 15, 0, 0, 10, 0, 7, 0, 0, 0]
@@ -26,11 +29,18 @@ pub table recipe(glaze: Glaze) -> Mixture {
   :clear   => [45, 16, 18, 8, 0, 11, 2, 0, 0, 0, 0]
 }
 
-pub fn Glaze.melting_point(self) -> Degrees { mixture.melting_point(recipe(self)) }
+// One unit for each part of the recipe.
+pub fn Glaze.batch(self) -> Mixture {
+  var batch = mixture.nothing
+  for i, parts in recipe(self) { batch[i] = parts }
+  batch
+}
+
+pub fn Glaze.melting_point(self) -> Degrees { mixture.melting_point(@batch()) }
 
 // Where equal coats of the two overlap.
 pub fn Glaze.melting_point_with(self, other: Glaze) -> Degrees {
-  var both = recipe(self)
+  var both = @batch()
   for i in 0..mixture.ingredient_count { both[i] += recipe(other)[i] }
   mixture.melting_point(both)
 }

@@ -2,7 +2,7 @@ const stiff: List<Glaze> = [:tenmoku, :cobalt, :lagoon, :garnet]
 const dry: List<Glaze> = [:oatmeal, :ash, :frost]
 
 test "every recipe has a hundred parts" {
-  for glaze in Glaze.all { expect mixture.bulk(recipe(glaze)) == 100 }
+  for glaze in Glaze.all { expect mixture.bulk(glaze.batch()) == 100 }
 }
 
 test "a stiff glaze and a dry one melt far lower together than either does alone" {

@@ -52,7 +52,15 @@ pub fn Tile.cell_at(self, x: Int, y: Int) -> Cell { @ledger.cells.items()[layout
 pub fn Tile.depth_at(self, x: Int, y: Int) -> F32 { @films.at(x, y).depth }
 
 pub fn Tile.paint(edit self, edit bristles: Brush, dab: Dab) {
+  claim bristles.tops_up(old bristles, dab)
   claim rules.avoids_thin_air((old self).cells(), @cells())
+
+  // Each cell gets its coat, unless it's full, and nothing else changes.
+  claim every k, before in (old self).cells() {
+    @cells()[k].crystal == before.crystal and every i in 0..mixture.ingredient_count {
+      @cells()[k].glaze[i] == before.coated(bristles.coats.items()[k]).glaze[i]
+    }
+  }
 
   bristles.touch(dab, @carving)
   @ledger.add(bristles.coats)
