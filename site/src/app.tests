@@ -42,6 +42,26 @@ test "a drag leaves chalky glaze under the brush, and nowhere else" {
   expect color_at(tab, 120, 150) == bare
 }
 
+test "a slow, wobbly drag weighs what a straight one does, but for its extra width" {
+  set_time_limit(10m)
+  tab = open_studio()
+  drag(tab, (40, 60), (200, 60))
+  straight = weights(tab)[3]
+  tab.click("Plain")
+
+  // It's the next stroke, so its bristles differ a little.
+  point_at(tab, 40, 60)
+  tab.pointer_down()
+  for n in 1..=80 { point_at(tab, 40 + n * 2, 60 + n % 2) }
+  held = weights(tab)[3]
+  tab.pointer_up()
+  lifted = weights(tab)[3]
+  expect straight * 0.95 < lifted < straight * 1.05
+
+  // Lifting the brush combs the end of the stroke.
+  expect held < lifted
+}
+
 test "dragging on the graph redraws the curve, and a ready-made one replaces it" {
   tab = open_tab("/")
   expect tab.attribute("Slow cool", "aria-pressed") == "true"

@@ -3,7 +3,7 @@ import gpu
 import shading { Vec2, noise, random, saturate, smoothstep, vec2 }
 import ./carving { Carving }
 import ./glazes { Glaze, Recipe }
-import ./layout { cell_count, columns }
+import ./layout { cell_count, center_of, columns }
 import ./mixture { Ingredient, Mixture }
 
 // The bulk of one ordinary coat, in the ledger's units. Depths are measured in coats.
@@ -22,10 +22,25 @@ const least_grain = 800
 const most_grain = 2800
 type Grain = i32 where least_grain <= it <= most_grain
 
-// A short, straight piece of a stroke. The dabs of one stroke have the same number for `stroke`.
-pub data Dab { glaze: Glaze, stroke: i32, from: Vec2, to: Vec2, radius: F32 }
+// A short, straight piece of a stroke. The dabs of one stroke have the same number for `stroke`,
+// and the brush is held to the tile after all but the last.
+pub data Dab { glaze: Glaze, stroke: i32, from: Vec2, to: Vec2, radius: F32, is_held: Bool = false }
 
-// What the latest stroke asks to leave in a cell. This is worked out in floats.
+// The bristles trail this many cells behind the pointer, which steadies a shaky hand.
+const bristle_length: F32 = 6
+
+// The line along which the bristles are dragged during one dab.
+data Drag { from: Vec2, to: Vec2 }
+
+// Even the wettest bristle leaves nothing this far outside the rim.
+const untouched: F32 = -1.5
+
+// How the latest stroke has crossed a cell. `inside` is the furthest that the cell has been inside
+// the brush's rim, and `ridge` is how wet the bristle was that combed it, from 0 to 1.
+data Trace { inside: F32 = untouched, is_combed: Bool = false, ridge: F32 = 0 }
+
+// What it asks to leave there. A proof can't follow a loop that reads floats, so from here on it's
+// all in whole numbers.
 data Mark { batches: Batches = 0, grain: Grain = 1000 }
 
 // What it has left there, and what it had left before its latest dab.
@@ -33,14 +48,18 @@ data Layer { has: Batches = 0, had: Batches = 0 } where had <= has
 
 pub type Brush {
   stroke: i32?,
+  tips: Vec2,
+  traces: gpu.Buffer<Trace>,
   marks: gpu.Buffer<Mark>,
   layers: gpu.Buffer<Layer>,
   pub readonly coats: gpu.Buffer<Mixture>,
-} where marks.size == cell_count and layers.size == cell_count and coats.size == cell_count
+} where traces.size == marks.size == layers.size == coats.size == cell_count
 
 pub fn Brush.new() -> Brush {
   Brush {
     stroke: none,
+    tips: Vec2.zero(),
+    traces: gpu.Buffer.filled_by(cell_count, _ => Trace {}),
     marks: gpu.Buffer.filled_by(cell_count, _ => Mark {}),
     layers: gpu.Buffer.filled_by(cell_count, _ => Layer {}),
     coats: gpu.Buffer.filled_by(cell_count, _ => mixture.nothing),
@@ -53,10 +72,16 @@ pub fn Brush.touch(edit self, dab: Dab, carving: Carving) {
   claim @tops_up(old self, dab)
 
   is_new = @stroke != dab.stroke
-  @stroke = dab.stroke
+  drag = dab.drag(if is_new { dab.from } else { @tips })
+  (@stroke, @tips) = (dab.stroke, drag.to)
+  @traces.each((k, edit crossed) => {
+    if is_new { crossed = Trace {} }
+    crossed.extend(center_of(k % columns, k / columns), dab, drag)
+  })
+
   @marks.each((k, edit mark) => {
-    grain = grain_of(random(k +% Int(dab.stroke) *% 100_003))
-    mark = Mark { batches: dab.batches_at(k % columns, k / columns, carving), grain }
+    batches = @traces.items()[k].batches(center_of(k % columns, k / columns), dab, carving)
+    mark = Mark { batches, grain: grain_of(random(k +% Int(dab.stroke) *% 100_003)) }
   })
 
   @layers.each((k, edit layer) => {
@@ -94,25 +119,53 @@ spec fn is_made_of(coat: Mixture, recipe: Recipe, batches: Int) -> Bool {
   }
 }
 
-// Wet glaze gathers in the grooves.
-fn Dab.batches_at(self, x: Int, y: Int, carving: Carving) -> Batches {
-  at = layout.center_of(x, y)
-  depth = @depth_at(at) * (1 + carving.hollow(at) * 0.7)
-  i32((depth * batches_per_coat).round().to_int_clamped(0, most_batches))
+fn Dab.drag(self, tips: Vec2) -> Drag {
+  slack = if @is_held { min((@to - tips).length(), bristle_length) } else { 0 }
+  Drag { from: tips, to: @to - (@to - tips).normalize_or_zero() * slack }
 }
 
-fn Dab.depth_at(self, at: Vec2) -> F32 {
-  path = @to - @from
-  along = saturate((at - @from).dot(path) / max(path.length_squared(), 0.001))
-  distance = (at - @from - path * along).length()
+// A cell is combed just once, when the bristles have passed it or the brush is lifted. If every dab
+// combed it, a shaky stroke would bring each cell the wettest of many bristles.
+fn Trace.extend(edit self, at: Vec2, dab: Dab, drag: Drag) {
+  rim = dab.radius * (0.9 + 0.16 * noise(at * 0.13 + vec2(0, dab.seed())))
+  @inside = max(@inside, rim - dab.distance_to(at))
+  if @inside <= untouched or @is_combed or (dab.is_held and not drag.has_passed(at)) { return }
 
   // Each bristle keeps its place across the stroke, and runs a little wetter or drier as it goes.
-  across = if path.length() > 0.1 { path.normalize_or_zero().cross(at - @from) } else { distance }
-  seed = F32(@stroke % 1000) * 7.3
-  bristles = noise(vec2(across * 0.55 + seed, (at.x + at.y) * 0.02))
-  load = noise(at * 0.045 + vec2(seed, 0))
-  edge = @radius * (0.9 + 0.16 * noise(at * 0.13 + vec2(0, seed))) + bristles - 0.5
-  smoothstep(edge + 1, edge - 2.5, distance) * (0.66 + bristles * 0.34 + load * 0.4)
+  @ridge = noise(vec2(drag.across(at) * 0.55 + dab.seed(), (at.x + at.y) * 0.02))
+  @is_combed = true
+}
+
+fn Trace.batches(self, at: Vec2, dab: Dab, carving: Carving) -> Batches {
+  if @inside <= untouched { return 0 }
+  load = noise(at * 0.045 + vec2(dab.seed(), 0))
+  depth = smoothstep(untouched, 2, @inside + @ridge - 1) * (0.66 + @ridge * 0.34 + load * 0.4)
+
+  // Wet glaze gathers in the grooves.
+  batches = depth * (1 + carving.hollow(at) * 0.7) * batches_per_coat
+  i32(batches.round().to_int_clamped(0, most_batches))
+}
+
+fn Dab.seed(self) -> F32 { F32(@stroke % 1000) * 7.3 }
+
+fn Dab.distance_to(self, at: Vec2) -> F32 {
+  path = @to - @from
+  along = saturate((at - @from).dot(path) / max(path.length_squared(), 0.001))
+  (at - @from - path * along).length()
+}
+
+// Anything shorter has no direction to speak of.
+fn Drag.is_moving(self) -> Bool { (@to - @from).length() > 0.1 }
+
+fn Drag.has_passed(self, at: Vec2) -> Bool { @is_moving() and (at - @to).dot(@to - @from) <= 0 }
+
+// A brush that's only pressed down leaves rings.
+fn Drag.across(self, at: Vec2) -> F32 {
+  if @is_moving() {
+    (@to - @from).normalize_or_zero().cross(at - @from)
+  } else {
+    (at - @from).length()
+  }
 }
 
 // `luck` is a random number from 0 to 1. Most cells get a little less than the recipe has.

@@ -139,7 +139,14 @@ test "Winter Window ends with streaks, crystals, threads and a green puddle with
     (glaze, radius) = (stroke.glaze, F32(stroke.radius))
     for piece in 0..8 {
       (from, to) = (stroke.at(F32(piece) / 8), stroke.at(F32(piece + 1) / 8))
-      glazed.paint(edit bristles, Dab { glaze, stroke: i32(i), from, to, radius })
+      glazed.paint(edit bristles, Dab {
+        glaze,
+        stroke: i32(i),
+        from,
+        to,
+        radius,
+        is_held: piece < 7,
+      })
     }
   }
 

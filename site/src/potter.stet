@@ -49,6 +49,8 @@ fn dip(stroke: Stroke) {
   for piece in 0..8 {
     studio.brush(stroke.at(F32(piece) / 8), stroke.at(F32(piece + 1) / 8))
   }
+
+  studio.lift_brush(stroke.at(1))
 }
 
 fn brush(stroke: Stroke) {
@@ -62,4 +64,6 @@ fn brush(stroke: Stroke) {
     studio.hover(stroke.at(progress))
     done = progress
   }
+
+  studio.lift_brush(stroke.at(1))
 }

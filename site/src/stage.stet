@@ -38,7 +38,10 @@ pub view Stage() {
   }
 
   fn lift(event: PointerEvent) {
-    if @grip?.id == event.id { @grip = none }
+    held = @grip else return
+    if held.id != event.id { return }
+    studio.lift_brush(held.at)
+    @grip = none
   }
 
   <div class="kiln">

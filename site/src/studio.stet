@@ -68,8 +68,14 @@ pub fn hover(at: Vec2?) { @pointer = at }
 // Begins a new stroke, whose coat goes on top of the last one's.
 pub fn load_brush() { @stroke += 1 }
 
-pub fn brush(from: Vec2, to: Vec2) {
-  @jobs.push(:paint(Dab { glaze: @glaze, stroke: @stroke, from, to, radius: F32(@brush_radius) }))
+pub fn brush(from: Vec2, to: Vec2) { paint(from, to, true) }
+
+// Ends the stroke, which combs the last of its coat.
+pub fn lift_brush(at: Vec2) { paint(at, at, false) }
+
+fn paint(from: Vec2, to: Vec2, is_held: Bool) {
+  radius = F32(@brush_radius)
+  @jobs.push(:paint(Dab { glaze: @glaze, stroke: @stroke, from, to, radius, is_held }))
 }
 
 // ## The kiln
