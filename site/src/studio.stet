@@ -33,6 +33,9 @@ pub live is_cold = @kiln.stage == :idle
 var screen: HTMLCanvasElement? = none
 var stroke: i32 = 0
 
+// A stroke ends when its tile is taken away, or the rest of it would have no step for Undo.
+var is_brushing = false
+
 // Only `play` has the bench, so everything else leaves it these to do.
 var jobs: List<Job> = []
 
@@ -42,7 +45,7 @@ pub fn show_on(canvas: HTMLCanvasElement) { @screen = canvas }
 
 pub fn take_tile(carving: Carving) {
   remember()
-  @kiln = Kiln()
+  (@kiln, @is_brushing) = (Kiln(), false)
   @jobs.push(:replace_tile(carving, u32(Random.below(1_000_000))))
 }
 
@@ -53,7 +56,7 @@ pub fn remember() {
 }
 
 pub fn undo() {
-  @kiln = Kiln()
+  (@kiln, @is_brushing) = (Kiln(), false)
   @jobs.push(:undo)
 }
 
@@ -66,7 +69,7 @@ pub fn choose_radius(radius: Int) { @brush_radius = radius }
 pub fn hover(at: Vec2?) { @pointer = at }
 
 // Begins a new stroke, whose coat goes on top of the last one's.
-pub fn load_brush() { @stroke += 1 }
+pub fn load_brush() { (@stroke, @is_brushing) = (@stroke + 1, true) }
 
 pub fn brush(from: Vec2, to: Vec2) { paint(from, to, true) }
 
@@ -74,6 +77,8 @@ pub fn brush(from: Vec2, to: Vec2) { paint(from, to, true) }
 pub fn lift_brush(at: Vec2) { paint(at, at, false) }
 
 fn paint(from: Vec2, to: Vec2, is_held: Bool) {
+  if not @is_brushing { return }
+  @is_brushing = is_held
   radius = F32(@brush_radius)
   @jobs.push(:paint(Dab { glaze: @glaze, stroke: @stroke, from, to, radius, is_held }))
 }
@@ -102,7 +107,7 @@ task find_gpu {
     if is_found {
       await gpu.lost()
       take_readings.stop()
-      (@has_gpu, @kiln, @can_undo) = (none, Kiln(), false)
+      (@has_gpu, @kiln, @can_undo, @is_brushing) = (none, Kiln(), false, false)
     }
 
     await sleep(2s)

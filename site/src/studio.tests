@@ -1,0 +1,92 @@
+// Undo, as a person uses it. Each tile here has a different weight, which tells them apart.
+import test_tabs { BrowserTab, css, wait }
+import ./helpers { color_at, cool, drag, fire_fast, look, open_studio, point_at, weights }
+
+with test_tabs
+
+fn weight(tab: BrowserTab) -> F64 { weights(tab)[3] }
+
+fn weight_after_undo(tab: BrowserTab) -> F64 {
+  tab.click("Undo")
+  weight(tab)
+}
+
+// The lamp leans toward the pointer, so every look is from the same place.
+fn colors(tab: BrowserTab) -> List<test_tabs.TestColor> {
+  point_at(tab, 200, 200)
+  look(tab)
+  List.filled_by(30, n => color_at(tab, 120, 50 + n * 3))
+}
+
+test "Undo takes back the last eight steps, one at a time, and no more" {
+  set_time_limit(20m)
+  tab = open_studio()
+  var earlier = List<F64>()
+  for step in 0..10 {
+    earlier.push(weight(tab))
+    if step == 5 { tab.click("Ribs") } else { drag(tab, (40, 100), (80 + step * 10, 100)) }
+  }
+
+  expect earlier[5] > 10 and earlier[6] == 0
+  for step in reverse 2..10 { expect weight_after_undo(tab) == earlier[step] }
+  expect tab.is_disabled("Undo")
+  tab.press("control+z")
+  expect weight(tab) == earlier[2]
+}
+
+test "after a new tile in mid-firing, Undo gives back the old one as it was before the firing" {
+  set_time_limit(30m)
+  tab = open_studio()
+  tab.click("Ripples")
+  drag(tab, (40, 60), (200, 60))
+  (glazed, powder) = (weight(tab), colors(tab))
+  fire_fast(tab)
+  wait(2s)
+  drag(tab, (40, 120), (200, 120))
+  expect weight(tab) > glazed and colors(tab) != powder
+
+  tab.click("Ribs")
+  expect weight(tab) == 0 and tab.is_visible("Fire")
+  drag(tab, (40, 60), (100, 60))
+  expect weight(tab) > 0
+  expect weight_after_undo(tab) == 0
+  expect weight_after_undo(tab) == glazed and colors(tab) == powder
+  expect tab.is_visible("Fire") and not tab.is_visible(css(".pyrometer"))
+  expect weight_after_undo(tab) == 0
+}
+
+test "a finished firing is one step, with all that was brushed on while it lasted" {
+  set_time_limit(20m)
+  tab = open_studio()
+  drag(tab, (40, 60), (200, 60))
+  glazed = weight(tab)
+  tab.click("Fire")
+  drag(tab, (40, 120), (200, 120))
+  tab.press("f")
+  drag(tab, (40, 180), (200, 180))
+  cool(tab)
+  fired = weight(tab)
+  expect fired > glazed and tab.is_visible("Fire")
+
+  drag(tab, (40, 20), (200, 20))
+  expect weight_after_undo(tab) == fired
+  expect weight_after_undo(tab) == glazed
+}
+
+test "Undo in mid-stroke takes back the whole stroke, and the rest of the drag leaves nothing" {
+  set_time_limit(20m)
+  tab = open_studio()
+  drag(tab, (40, 60), (200, 60))
+  glazed = weight(tab)
+  point_at(tab, 40, 120)
+  tab.pointer_down()
+  point_at(tab, 100, 120)
+  expect weight(tab) > glazed
+
+  tab.press("control+z")
+  point_at(tab, 200, 120)
+  tab.pointer_up()
+  expect weight(tab) == glazed
+  drag(tab, (40, 120), (200, 120))
+  expect weight(tab) > glazed
+}
