@@ -1,6 +1,8 @@
 // Whole firings of whole tiles.
 import shading { Rgb, vec2 }
 import ./brush { Brush, Dab, coat_bulk }
+import ./carving { Carving }
+import ./cell { crystal_recipe }
 import ./curve { Preset }
 import ./designs { Design }
 import ./glazes { Glaze }
@@ -12,8 +14,13 @@ import ./optics
 import ./tile { Tile }
 
 // Brushes each glaze in turn across these rows, with the largest brush. The three rows make a coat.
-fn brushed(jars: [Glaze], times: Int = 1, stroke_rows: [F32] = [30, 107, 184]) -> Tile {
-  var tile = Tile(), bristles = Brush(), stroke: i32 = 0
+fn brushed(
+  jars: [Glaze],
+  times: Int = 1,
+  stroke_rows: [F32] = [30, 107, 184],
+  carving: Carving = :plain,
+) -> Tile {
+  var tile = Tile(carving: carving), bristles = Brush(), stroke: i32 = 0
   for _ in 0..times {
     for glaze in jars {
       for y in stroke_rows {
@@ -54,19 +61,44 @@ fn expect_reads(tile: Tile, ingredient: Ingredient, low: F64, high: F64) {
 }
 
 fn total(tile: Tile, ingredient: Ingredient) -> Int {
-  tile.ledger.cells.items().sum(it => Int(mixture.amount(it.glaze, ingredient)))
+  in_crystal = mixture.amount(crystal_recipe, ingredient)
+  tile.ledger.cells.items()
+    .sum(it => Int(mixture.amount(it.glaze, ingredient)) + it.crystal * in_crystal)
+}
+
+// How much of an ingredient would be left if all of the zinc turned to crystal, and of all of them.
+// Crystals can't change these, however they grow and dissolve. With no zinc, it's the whole glaze.
+fn beyond_crystals(glaze: Mixture, ingredient: Ingredient) -> (F64, F64) {
+  units = F64(mixture.amount(glaze, :zinc)) / 2
+  (
+    F64(mixture.amount(glaze, ingredient))
+      - units * F64(mixture.amount(crystal_recipe, ingredient)),
+    F64(mixture.bulk(glaze)) - units * F64(mixture.bulk(crystal_recipe)),
+  )
+}
+
+// Nothing is lost, and apart from crystals, no reading is two points past all that was brushed on.
+fn expect_only_mixed(before: Tile, after: Tile) {
+  (brushed_on, found) = (spots(before), spots(after))
+  for ingredient in Ingredient.all {
+    expect total(after, ingredient) == total(before, ingredient)
+    shares = brushed_on
+      .map(it => beyond_crystals(it, ingredient))
+      .map(((part, all)) => part / all)
+      .sorted()
+    for glaze in found {
+      (part, all) = beyond_crystals(glaze, ingredient)
+      two_points = F64(mixture.bulk(glaze)) * 0.02
+      expect shares[0] * all - two_points <= part <= shares[shares.size - 1] * all + two_points
+    }
+  }
 }
 
 // Fires a tile that has no zinc, and so grows no crystals. It should only mix, and drip into a
 // rounded puddle.
 fn mixed(before: Tile, preset: Preset) -> Tile {
   after = fired(before, preset)
-  for ingredient in Ingredient.all {
-    (low, high) = range_of(before, ingredient)
-    expect_reads(after, ingredient, low, high)
-    expect total(after, ingredient) == total(before, ingredient)
-  }
-
+  expect_only_mixed(before, after)
   expect after.depth_at(123, 225) > 1 and after.depth_at(128, shelf_row + 10) > 1
   expect_rounded_puddle(after.films)
   after
@@ -151,6 +183,7 @@ test "Winter Window ends with streaks, crystals, threads and a green puddle with
   }
 
   tile = fired(glazed, Design.window.preset)
+  expect_only_mixed(glazed, tile)
 
   // The picture draws streaks wherever glaze has traveled this far.
   expect tile.films.at(120, 25).travel > 16
@@ -159,6 +192,26 @@ test "Winter Window ends with streaks, crystals, threads and a green puddle with
   puddle = color_of(tile.cell_at(90, shelf_row + 8).glaze)
   expect puddle.g > puddle.r * 2 and puddle.g > puddle.b * 2
   expect_rounded_puddle(tile.films)
+}
+
+fn crystal_cells(tile: Tile) -> Int { tile.ledger.cells.items().count(it => it.crystal > 0) }
+
+test "a carved tile with zinc stays mixed as its crystals grow, and when they dissolve again" {
+  set_time_limit(40m)
+  glazed = brushed([:cobalt, :frost], carving: :scales)
+  frosted = fired(glazed, :rings)
+  expect crystal_cells(frosted) > 1000
+  expect_only_mixed(glazed, frosted)
+
+  // With the crystals gone, the plain readings are back in range, zinc and all.
+  var remelted = copy frosted
+  for _ in 0..600 { remelted.fire(1235) }
+  expect crystal_cells(remelted) == 0
+  expect_only_mixed(glazed, remelted)
+  for ingredient in Ingredient.all {
+    (low, high) = range_of(glazed, ingredient)
+    expect_reads(remelted, ingredient, low, high)
+  }
 }
 
 // A barely molten edge trades less than a unit in a tick, so there rounding counts the most.
