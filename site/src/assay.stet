@@ -44,6 +44,9 @@ pub fn Pending.read(self) -> Assay {
 
 // The parts are rounded so that they always add up to the total.
 fn add_up(weighed: [Row]) -> Weights {
+  claim result.on_tile + result.crystal + result.dripped == result.total
+  claim result.total == weighed.sum(row => Int(row.glaze) + row.crystal) / units_per_tenth_gram
+
   all = weighed.sum(row => Int(row.glaze) + row.crystal)
   dripped = weighed[tile_foot..].sum(row => Int(row.glaze) + row.crystal) / units_per_tenth_gram
   crystal = weighed[..tile_foot].sum(row => Int(row.crystal)) / units_per_tenth_gram

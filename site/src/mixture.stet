@@ -51,6 +51,14 @@ pub fn bulk(mixture: Mixture) -> i32 {
 
 pub type Percent = Int where 0 <= it <= 100
 
+// How much of a mixture one ingredient is, to the nearest point.
+pub fn percent(mixture: Mixture, ingredient: Ingredient) -> Int {
+  spec error = result * mixture.sum() - Int(amount(mixture, ingredient)) * 100
+  claim if mixture.sum() == 0 { result == 0 } else { -mixture.sum() < 2 * error <= mixture.sum() }
+
+  (amount(mixture, ingredient) * 200 / max(bulk(mixture), 1) + 1) / 2
+}
+
 // A bound on one ingredient, such as "at most 68% silica" or "at least 10% clay".
 pub data Limit { ingredient: Ingredient, percent: Percent, is_upper: Bool }
 

@@ -42,8 +42,7 @@ view Sample(cell: Cell) {
   </div>
   <ul class="parts">
     for ingredient in Ingredient.all {
-      percent =
-        (mixture.amount(cell.glaze, ingredient) * 200 / max(mixture.bulk(cell.glaze), 1) + 1) / 2
+      percent = mixture.percent(cell.glaze, ingredient)
       if percent > 0 {
         <li class={ingredient.role.name} title={ingredient.role.label}>
           "{percent}% {ingredient.name}"
