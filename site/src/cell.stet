@@ -68,13 +68,14 @@ pub fn parcel(from: Cell, to: Cell, share: i32, rounding: i32, temperature: Degr
 
   claim if not from.is_molten(temperature) { result == mixture.nothing }
 
-  // It's the same share of every ingredient.
-  claim any sent in 0..=whole / 4 { is_share_of(result, from.glaze, sent) }
+  // It's the same share of every ingredient, and no more than was asked for.
+  spec asked = share.clamp(0, whole / 4)
+  claim any sent in 0..=asked { is_share_of(result, from.glaze, sent) }
 
   // A molten cell doesn't hold back. It gives the share that it's asked for, or else enough to fill
   // the room for one of its ingredients, to within a few units.
-  claim if from.is_molten(temperature) and 0 < share <= whole / 4 {
-    (every i in 0..ingredient_count { result[i] >= Int(from.glaze[i]) * share / whole })
+  claim if from.is_molten(temperature) {
+    (every i in 0..ingredient_count { result[i] >= Int(from.glaze[i]) * asked / whole })
       or any i in 0..ingredient_count {
         from.glaze[i] > 0 and result[i] + 16 >= (capacity - to.glaze[i]) / 4
       }
