@@ -19,7 +19,9 @@ carving, and drips on the shelf. Cool it slowly with Zinc Frost in the mix, and 
   grows crystals, a rise and fall there leaves a ring, and more heat dissolves them.
 - **Look closer.** Point at the glaze to read its mixture. The weights show where it has all gone.
 - **Undo** (Ctrl+Z) takes back a stroke, a new tile or a whole firing, up to eight times. So you can
-  try the same coats on another curve.
+  try the same coats on another curve. A firing includes what was brushed on while it lasted. If you
+  take a new tile in mid-firing, Undo gives back the old one as it was before that firing. Undo in
+  mid-stroke ends the stroke.
 
 Nothing is saved, and the tile is lost if the browser takes its GPU away.
 
@@ -27,36 +29,55 @@ Nothing is saved, and the tile is lost if the browser takes its GPU away.
 
 Each cell holds eleven ingredients, in whole numbers. The physics uses floats, but it only *asks* for
 glaze to move. The ledger moves it, and keeps these rules whatever it's asked. They're **proved**, of
-the same code that runs on the GPU. The browser, its driver and the compiler are trusted.
+the same code that runs on the GPU, for every tick and at the temperature that the kiln then shows.
 
 - **Every ingredient is conserved.** A tick in the kiln leaves the total of each one exactly as it
-  was, counting the tile, the drips, the shelf and the crystals. Brushing gives a cell its whole coat,
-  or none of it if the cell is full.
+  was, counting the tile, the drips, the shelf and the crystals.
 - **A tick only mixes.** Glaze moves as the same share of every ingredient, each to within a unit.
   If a neighbor is short of room for one ingredient, the rest wait with it. So if no cell had more
   than some whole percentage of an ingredient, none has more after the tick, and likewise for less.
   That's apart from what crystals take and give back, and from rounding of at most 1/250 of a coat.
+- **Glaze goes only to a neighbor,** and never from one end of the shelf to the other. A molten cell
+  gives each side the share that it's asked for, up to a quarter, as far as there's room.
+- **Glaze stays out of thin air.** A tile starts bare, and no stroke or tick puts anything outside
+  the tile, its drips and the shelf.
 - **A cell melts according to its current mixture.** It's molten just when the kiln is at least as hot
   as the melting point of the glaze that it has now.
 - **An unmelted cell passes nothing along.** It gives nothing to a neighbor, and ends the tick with at
   least what it had.
 - **Crystals are made of the glaze.** Each unit takes two of zinc and one of silica from its cell's
-  glaze, and gives them back when it dissolves. Neither happens while the cell is unmelted.
+  glaze, and gives them back when it dissolves. Neither happens unless the cell is molten, both
+  before and after that tick's trade with its neighbors.
+- **The brush only adds, and only on the tile.** A cell gets the jar's exact recipe, but for 0.8 to
+  2.8 times its coarse iron and rutile, or gets nothing if it's full. A stroke only tops up its own
+  coat, so however long it lingers, it leaves at most 2.4 coats' worth of the recipe in a cell.
 - **Every firing ends cold,** even if its curve is redrawn along the way.
 
-The rest is **only tested**, including these two rules.
+It's also proved that a percentage is rounded to the nearest point, and that the three weights add
+up to the fourth.
+
+The proofs stop at the floats and at the page. They don't say what the physics asks for, how thick a
+coat the brush asks for, or that the page passes on each drag and each tick. They take the formula
+for a melting point, the recipes and the layout as given. The browser, its driver and the compiler
+are trusted. Each cell keeps its melting point, and wherever the compiler can't show that this
+matches its glaze, it's **checked at run time** as the cell is made.
+
+The rest is **only tested**, including these rules.
 
 - **Rounding doesn't add up over a firing.** Wherever there's a tenth of a coat or more, a reading is
-  within two points of what mixing the brushed glaze could give.
+  within two points of what mixing the brushed glaze could give, apart from what crystals take and
+  give back. That's tried on plain and carved tiles, with and without zinc. One tick's proved bound
+  is too loose to promise it.
+- **Each stroke is one coat.** A slow or wobbly one is as thick as a straight one, and keeps its
+  bristle marks. It's heavier only by its extra width.
 - **A puddle is rounded at any size.** The shelf sags under the drips, so a puddle finds its own wavy
   edge, and never gets to the shelf's. What can't drip yet waits in a thick band at the tile's foot.
 
-So are the formula for a melting point, that molten glaze goes where it's asked to, that overlaps run
-while single glazes don't, that runs dissolve what they cross, that glaze stays out of thin air,
-pooling, dripping, and where and when crystals grow, and also the readings, the controls and the
-picture. The page's tests open it with a GPU and look for powder, glass, glowing coils, runs,
-streaks, pools, threads, puddles and crystals. Nothing checks the crazing, the highlights, the
-crystals' rings, or the frame rate on a real GPU.
+So are the formula for a melting point, that overlaps run while single glazes don't, that runs
+dissolve what they cross, pooling, dripping, where and when crystals grow, and their rings, and also
+Undo, the weighing, the controls and the picture. The page's tests open it with a GPU and look for
+powder, glass, glowing coils, runs, streaks, pools, threads, puddles, crystals, crazing and
+highlights. Nothing checks the frame rate on a real GPU.
 
 The picture takes some liberties. A real kiln's glare would hide every color. The finest streaks and
 needles are drawn by noise, where the glaze has run or crystallized. Each row of the shelf is drawn
@@ -68,7 +89,7 @@ It's all in site/src.
 
 | For | Read |
 |-|-|
-| The rules | mixture, glazes, cell and ledger, and then curve and kiln |
+| The rules | mixture, glazes, cell, rules and ledger, and then curve and kiln |
 | The physics | tile, which uses layout, carving, brush, film, flow and crystals |
 | The picture | picture, which uses maps, optics, light, room, face, frost and drips |
 | The page's state | studio, which uses bench and assay, and potter with its designs |
