@@ -57,7 +57,8 @@ It's also proved that a percentage is rounded to the nearest point, and that the
 up to the fourth.
 
 The proofs stop at the floats and at the page. They don't say what the physics asks for, how thick a
-coat the brush asks for, or that the page passes on each drag and each tick. They take the formula
+coat the brush asks for, or that the page passes on each drag and each tick. It's proved that nothing
+melts early, but only tested that the tile gets all of the kiln's heat. The proofs take the formula
 for a melting point, the recipes and the layout as given. The browser, its driver and the compiler
 are trusted. Each cell keeps its melting point, and wherever the compiler can't show that this
 matches its glaze, it's **checked at run time** as the cell is made.
