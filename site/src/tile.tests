@@ -64,6 +64,23 @@ test "two stiff glazes stay put, even in two coats, but run where they overlap" 
   expect lowest_glaze(tile, 190) > 68
 }
 
+test "brushing one corner of a hot tile leaves the streaks and the gloss of a run elsewhere" {
+  set_time_limit(10m)
+  var tile = painted([spot(:cobalt, 1, 190, 40), spot(:oatmeal, 2, 190, 40)]), bristles = Brush()
+  hold(edit tile, 1300, 40)
+  before = copy tile.films.cells.items()[..100 * columns]
+  tile.paint(edit bristles, spot(:garnet, 3, 30, 190))
+  expect tile.films.cells.items()[..100 * columns] == before
+}
+
+test "the thin edge of a fresh coat is powder, even on clay that has been fired" {
+  set_time_limit(10m)
+  var tile = Tile(), bristles = Brush()
+  hold(edit tile, 1320, 40)
+  tile.paint(edit bristles, band(:cobalt, 1, 100))
+  expect tile.films.cells.items().count(film => film.depth > 0 and film.fused > 0) == 0
+}
+
 // Leaves the kiln at this temperature, once it has had the time to get there.
 fn soak(edit tile: Tile, heat: curve.Heat) {
   var oven = Kiln()
