@@ -81,6 +81,29 @@ test "the thin edge of a fresh coat is powder, even on clay that has been fired"
   expect tile.films.cells.items().count(film => film.depth > 0 and film.fused > 0) == 0
 }
 
+type Glow = Degrees where 1000 <= it <= curve.hottest
+type Moment = Int where 1 <= it <= 8
+data Turn { heat: Glow, ticks: Moment, glaze: Glaze, x: u8, y: u8 }
+
+test "a dab makes no glass, and leaves alone each cell that it adds nothing to" (turns: [Turn; 3]) {
+  set_time_limit(10m)
+  var tile = painted([band(:cobalt, 1, 100), band(:oatmeal, 2, 100)]), bristles = Brush()
+  for n, turn in turns {
+    hold(edit tile, turn.heat, turn.ticks)
+    before = copy tile
+    tile.paint(edit bristles, spot(turn.glaze, i32(n), F32(turn.x), F32(turn.y)))
+    for k, film in tile.films.cells.items() {
+      (cell, was) = (before.ledger.cells.items()[k], before.films.cells.items()[k])
+      if tile.ledger.cells.items()[k] == cell {
+        expect film == was
+      } else {
+        had = F32(mixture.bulk(cell.glaze) + cell.crystal * 3) / brush.coat_bulk
+        expect film.fused * film.depth <= was.fused * had + 0.0001
+      }
+    }
+  }
+}
+
 // Leaves the kiln at this temperature, once it has had the time to get there.
 fn soak(edit tile: Tile, heat: curve.Heat) {
   var oven = Kiln()
