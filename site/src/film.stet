@@ -3,7 +3,7 @@
 import shading { exp, mix, saturate, smoothstep }
 import ./brush { coat_bulk }
 import ./cell { Cell, crystal_recipe }
-import ./mixture { Degrees }
+import ./mixture { Degrees, Mixture }
 
 // `depth` is in coats, and `fluidity` is 0 unless the cell is molten. `fused` goes from 0 for a
 // powder to 1 for a glass. `travel` is about how many cells' worth of glaze has slid through, and
@@ -46,15 +46,14 @@ pub fn Film.heat(edit self, cell: Cell, temperature: Degrees) {
   @travel += @speed()
 }
 
-// Fresh powder hides the glass that's under it.
-pub fn Film.cover(edit self, cell: Cell) {
-  depth = depth_of(cell)
-  if depth > @depth {
-    bare = saturate(1 - (depth - @depth) * 3)
-    (@fused, @travel) = (@fused * bare, @travel * bare)
-  }
-
-  @depth = depth
+// Fresh powder hides the glass that's under it, if there's any. This goes by the cell, since the
+// film's own depth is from before the last tick's flow.
+pub fn Film.cover(edit self, cell: Cell, coat: Mixture) {
+  covered = cell.coated(coat)
+  if mixture.bulk(covered.glaze) == mixture.bulk(cell.glaze) { return }
+  (under, depth) = (depth_of(cell), depth_of(covered))
+  bare = min(saturate(1 - (depth - under) * 3), under / depth)
+  (@depth, @fused, @travel) = (depth, @fused * bare, @travel * bare)
 }
 
 // How far the layer slides in a tick, in cells. As with any film on a wall, twice the depth runs

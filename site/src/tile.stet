@@ -55,7 +55,7 @@ pub fn Tile.paint(edit self, edit bristles: Brush, dab: Dab) {
   claim bristles.tops_up(old bristles, dab)
   claim rules.avoids_thin_air((old self).cells(), @cells())
 
-  // Each cell gets its coat, unless it's full, and nothing else changes.
+  // Each cell gets its coat, unless it's full, and no other ingredient comes or goes.
   claim every k, before in (old self).cells() {
     @cells()[k].crystal == before.crystal and every i in 0..mixture.ingredient_count {
       @cells()[k].glaze[i] == before.coated(bristles.coats.items()[k]).glaze[i]
@@ -63,8 +63,10 @@ pub fn Tile.paint(edit self, edit bristles: Brush, dab: Dab) {
   }
 
   bristles.touch(dab, @carving)
+  @films.cells.each(
+    (k, edit layer) => layer.cover(@ledger.cells.items()[k], bristles.coats.items()[k])
+  )
   @ledger.add(bristles.coats)
-  @films.cells.each((k, edit layer) => layer.cover(@ledger.cells.items()[k]))
 }
 
 // Moves the kiln on by a tick, and fires the tile at the temperature that the kiln then shows.
