@@ -90,3 +90,11 @@ test "Undo in mid-stroke takes back the whole stroke, and the rest of the drag l
   drag(tab, (40, 120), (200, 120))
   expect weight(tab) > glazed
 }
+
+test "a click on the shelf isn't a step for Undo" {
+  set_time_limit(20m)
+  tab = open_studio()
+  drag(tab, (40, 60), (200, 60))
+  drag(tab, (120, 250), (120, 250))
+  expect weight_after_undo(tab) == 0
+}
