@@ -98,3 +98,25 @@ test "a click on the shelf isn't a step for Undo" {
   drag(tab, (120, 250), (120, 250))
   expect weight_after_undo(tab) == 0
 }
+
+test "a drag is one step for Undo if it leaves any glaze, and no step if it misses the tile" {
+  set_time_limit(30m)
+  tab = open_studio()
+  drag(tab, (40, 60), (200, 60))
+  glazed = weight(tab)
+
+  // Each side of the tile is missed, and then grazed. The last drags only cross it or end on it.
+  for (from, to, leaves_glaze) in [
+    ((-12, -15), (-12, 250), false), ((2, 0), (2, 200), true),
+    ((252, -15), (252, 250), false), ((238, 0), (238, 200), true),
+    ((-30, 242), (270, 242), false), ((20, 228), (220, 228), true),
+    ((-10, -19), (-10, -19), false), ((20, -14), (220, -14), true),
+    ((-30, 150), (270, 150), true), ((120, 260), (120, 150), true),
+  ] {
+    drag(tab, from, to)
+    expect (weight(tab) > glazed) == leaves_glaze
+    if leaves_glaze { expect weight_after_undo(tab) == glazed }
+  }
+
+  expect weight_after_undo(tab) == 0
+}
