@@ -21,7 +21,7 @@ carving, and drips on the shelf. Cool it slowly with Zinc Frost in the mix, and 
 - **Undo** (Ctrl+Z) takes back a stroke, a new tile or a whole firing, up to eight times. So you can
   try the same coats on another curve. A firing includes what was brushed on while it lasted. If you
   take a new tile in mid-firing, Undo gives back the old one as it was before that firing. Undo in
-  mid-stroke ends the stroke.
+  mid-stroke ends the stroke. A drag that stays clear of the tile isn't a step.
 
 Nothing is saved, and the tile is lost if the browser takes its GPU away.
 

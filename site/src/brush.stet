@@ -3,7 +3,7 @@ import gpu
 import shading { Vec2, noise, random, saturate, smoothstep, vec2 }
 import ./carving { Carving }
 import ./glazes { Glaze, Recipe }
-import ./layout { cell_count, center_of, columns }
+import ./layout { cell_count, center_of, columns, tile_foot, tile_left, tile_right }
 import ./mixture { Ingredient, Mixture }
 
 // The bulk of one ordinary coat, in the ledger's units. Depths are measured in coats.
@@ -34,6 +34,10 @@ data Drag { from: Vec2, to: Vec2 }
 
 // Even the wettest bristle leaves nothing this far outside the rim.
 const untouched: F32 = -1.5
+
+// The rim is ragged. It's at least this much of the radius, and at most this much more.
+const least_rim: F32 = 0.9
+const raggedness: F32 = 0.16
 
 // How the latest stroke has crossed a cell. `inside` is the furthest that the cell has been inside
 // the brush's rim, and `ridge` is how wet the bristle was that combed it, from 0 to 1.
@@ -127,7 +131,7 @@ fn Dab.drag(self, tips: Vec2) -> Drag {
 // A cell is combed just once, when the bristles have passed it or the brush is lifted. If every dab
 // combed it, a shaky stroke would bring each cell the wettest of many bristles.
 fn Trace.extend(edit self, at: Vec2, dab: Dab, drag: Drag) {
-  rim = dab.radius * (0.9 + 0.16 * noise(at * 0.13 + vec2(0, dab.seed())))
+  rim = dab.radius * (least_rim + raggedness * noise(at * 0.13 + vec2(0, dab.seed())))
   @inside = max(@inside, rim - dab.distance_to(at))
   if @inside <= untouched or @is_combed or (dab.is_held and not drag.has_passed(at)) { return }
 
@@ -144,6 +148,24 @@ fn Trace.batches(self, at: Vec2, dab: Dab, carving: Carving) -> Batches {
   // Wet glaze gathers in the grooves.
   batches = depth * (1 + carving.hollow(at) * 0.7) * batches_per_coat
   i32(batches.round().to_int_clamped(0, most_batches))
+}
+
+// This is false only if the dab can't leave any glaze. One that starts off the tile has to get near
+// its edge.
+pub fn Dab.may_reach_tile(self) -> Bool {
+  for x in tile_left..tile_right {
+    if @may_reach(x, 0) or @may_reach(x, tile_foot - 1) { return true }
+  }
+
+  for y in 0..tile_foot {
+    if @may_reach(tile_left, y) or @may_reach(tile_right - 1, y) { return true }
+  }
+
+  tile_left <= @from.x < tile_right and 0 <= @from.y < tile_foot
+}
+
+fn Dab.may_reach(self, x: Int, y: Int) -> Bool {
+  @radius * (least_rim + raggedness) - @distance_to(center_of(x, y)) > untouched
 }
 
 fn Dab.seed(self) -> F32 { F32(@stroke % 1000) * 7.3 }

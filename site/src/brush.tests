@@ -92,3 +92,27 @@ test "bristle marks follow a stroke around a bend" {
   expect_bristle_marks(left, middle(22).filter(at => at.x < 140), vec2(1, 0))
   expect_bristle_marks(left, middle(22).map(at => vec2(at.y + 90, at.x / 2 + 120)), vec2(0, 1))
 }
+
+type Coordinate = Int where -60 <= it <= 300
+type Radius = Int where 4 <= it <= 48
+
+fn leaves_glaze(dab: Dab) -> Bool {
+  var bristles = Brush()
+  bristles.touch(dab, :lattice)
+  bristles.coats.items().any(coat => coat != mixture.nothing)
+}
+
+test "a dab may reach the tile if it leaves glaze, and only if a slightly larger one would" (
+  ends: [Coordinate; 4],
+  radius: Radius,
+  stroke: u16,
+) {
+  set_time_limit(5m)
+  (from, to) = (vec2(F32(ends[0]), F32(ends[1])), vec2(F32(ends[2]), F32(ends[3])))
+  dab = Dab { glaze: :cobalt, stroke, from, to, radius: F32(radius) }
+  if dab.may_reach_tile() {
+    expect leaves_glaze(Dab { ..dab, radius: dab.radius * 1.2 + 3 })
+  } else {
+    expect not leaves_glaze(dab)
+  }
+}

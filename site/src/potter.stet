@@ -41,7 +41,7 @@ task work {
 fn pick_up(stroke: Stroke) {
   studio.choose_glaze(stroke.glaze)
   studio.choose_radius(stroke.radius)
-  studio.load_brush()
+  studio.load_brush(is_step: false)
 }
 
 fn dip(stroke: Stroke) {

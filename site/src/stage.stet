@@ -21,7 +21,6 @@ pub view Stage() {
   fn press(event: PointerEvent) {
     if event.button != 0 or @grip is not none { return }
     @grip = Grip { id: event.id, at: place_of(event) }
-    studio.remember()
     studio.load_brush()
     move(event)
   }

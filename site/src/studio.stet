@@ -36,6 +36,9 @@ var stroke: i32 = 0
 // A stroke ends when its tile is taken away, or the rest of it would have no step for Undo.
 var is_brushing = false
 
+// A person's stroke makes its step when it gets to the tile, so one that misses it makes none.
+var needs_step = false
+
 // Only `play` has the bench, so everything else leaves it these to do.
 var jobs: List<Job> = []
 
@@ -51,7 +54,7 @@ pub fn take_tile(carving: Carving) {
 
 // Makes a step for Undo. A firing is one step, however much is brushed on while it lasts. So
 // undoing it always gives back a cold tile.
-pub fn remember() {
+fn remember() {
   if @is_cold { @jobs.push(:remember) }
 }
 
@@ -69,7 +72,9 @@ pub fn choose_radius(radius: Int) { @brush_radius = radius }
 pub fn hover(at: Vec2?) { @pointer = at }
 
 // Begins a new stroke, whose coat goes on top of the last one's.
-pub fn load_brush() { (@stroke, @is_brushing) = (@stroke + 1, true) }
+pub fn load_brush(is_step: Bool = true) {
+  (@stroke, @is_brushing, @needs_step) = (@stroke + 1, true, is_step)
+}
 
 pub fn brush(from: Vec2, to: Vec2) { paint(from, to, true) }
 
@@ -79,8 +84,13 @@ pub fn lift_brush(at: Vec2) { paint(at, at, false) }
 fn paint(from: Vec2, to: Vec2, is_held: Bool) {
   if not @is_brushing { return }
   @is_brushing = is_held
-  radius = F32(@brush_radius)
-  @jobs.push(:paint(Dab { glaze: @glaze, stroke: @stroke, from, to, radius, is_held }))
+  dab = Dab { glaze: @glaze, stroke: @stroke, from, to, radius: F32(@brush_radius), is_held }
+  if @needs_step and dab.may_reach_tile() {
+    remember()
+    @needs_step = false
+  }
+
+  @jobs.push(:paint(dab))
 }
 
 // ## The kiln
