@@ -1,5 +1,5 @@
 // What the potter's show does to a person's own work.
-import test_tabs { BrowserTab, wait }
+import test_tabs { BrowserTab, becomes_true, wait }
 import ./helpers { drag, open_studio, weights }
 
 with test_tabs
@@ -26,4 +26,41 @@ test "a person's tile can be had back after skipping through nine designs" {
   }
 
   expect earlier_tiles(tab).has(own)
+}
+
+test "a show takes two of Undo's steps, whenever and however it moves on to another design" {
+  set_time_limit(30m)
+  tab = open_studio()
+  var own = List<F64>()
+  for n in 0..6 {
+    drag(tab, (40, 100), (80 + n * 20, 100))
+    own.insert(0, weights(tab)[3])
+  }
+
+  // It moves on in mid-firing, in mid-stroke, and before it has begun.
+  tab.click("Show me")
+  expect becomes_true(20s, () => tab.is_visible("Switch off"))
+  tab.press("enter")
+  wait(500ms)
+  tab.press("space")
+  tab.click("Show me")
+  expect becomes_true(20s, () => tab.is_visible("Switch off"))
+
+  glazed = weights(tab)[3]
+  expect earlier_tiles(tab) == [glazed] + own
+}
+
+test "a tile that a person took over from the potter is theirs in the next show" {
+  set_time_limit(20m)
+  tab = open_studio()
+  tab.click("Show me")
+  wait(500ms)
+  drag(tab, (40, 200), (200, 200))
+  own = weights(tab)[3]
+  for _ in 0..2 {
+    tab.click("Show me")
+    wait(200ms)
+  }
+
+  expect earlier_tiles(tab).first() == own
 }
