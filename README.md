@@ -12,7 +12,7 @@ carving, and drips on the shelf. Cool it slowly with Zinc Frost in the mix, and 
 ## What you can do
 
 - **Watch.** A potter glazes and fires six designs in turn, until you touch something. *Show me*
-  brings the potter back.
+  brings the potter back. However long a show lasts, your own tile is at most two Undos away.
 - **Brush.** Take a plain or carved tile, pick a jar, and drag. Each stroke is one coat, and you can
   add more while the kiln is hot. Each jar says where it would melt if mixed with the chosen one.
 - **Fire** (F). Drag on the graph to draw the curve, before or during a firing. Time in the blue band

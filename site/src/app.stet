@@ -33,10 +33,13 @@ view Page() {
     <aside>
       <header>
         <h1>"Where Two Glazes Meet"</h1>
+        // Asking for another design isn't taking over, so the page doesn't hear this being pressed.
         <button
           class="small ghost"
           data-tip="Watch a tile being glazed and fired"
           on.click={potter.show_another()}
+          on.pointerdown={event.stop_propagation()}
+          on.keydown={if event.key == "Enter" or event.key == " " { event.stop_propagation() }}
         >
           "Show me"
         </button>

@@ -11,11 +11,15 @@ var is_working = true
 // How many tiles the potter has begun before this one.
 var turn: Size = 0
 
+// The potter takes back these steps before the next design, so that a long show doesn't push a
+// person's tile out of Undo's reach. Once a person takes over, the steps are theirs.
+var own_steps = 0
+
 pub live design: Design? = if @is_working { Design.all[@turn % Design.all.size] } else { none }
 
 pub fn stop() {
   if @is_working { studio.hover(none) }
-  @is_working = false
+  (@is_working, @own_steps) = (false, 0)
 }
 
 pub fn show_another() { (@is_working, @turn) = (true, @turn + 1) }
@@ -25,7 +29,9 @@ task work {
   restart on @turn
 
   round = @turn / Design.all.size
+  for _ in 0..@own_steps { studio.undo() }
   studio.take_tile(current.carving)
+  @own_steps = 1
   studio.choose_curve(current.preset.curve())
   for stroke in current.ground(round) { dip(stroke) }
   for stroke in current.strokes(round) { await brush(stroke) }
@@ -33,6 +39,7 @@ task work {
   studio.hover(none)
   await sleep(700ms)
   studio.fire()
+  @own_steps = 2
   while not studio.is_cold { await sleep(200ms) }
   await sleep(time_on_show)
   @turn += 1

@@ -31,7 +31,7 @@ test "a person's tile can be had back after skipping through nine designs" {
 test "a show takes two of Undo's steps, whenever and however it moves on to another design" {
   set_time_limit(30m)
   tab = open_studio()
-  var own = List<F64>()
+  var own: List<F64> = [0]
   for n in 0..6 {
     drag(tab, (40, 100), (80 + n * 20, 100))
     own.insert(0, weights(tab)[3])
