@@ -61,6 +61,11 @@ pub fn draw_curve(tab: BrowserTab, from: (F64, F64), to: (F64, F64)) {
   tab.pointer_up()
 }
 
+// The curve as the graph draws it.
+pub fn curve_shown(tab: BrowserTab) -> Text {
+  tab.attribute(css(".curve"), "points") else panic("no curve")
+}
+
 // Lights the kiln on a curve that goes straight to 1278°, which keeps a test short.
 pub fn fire_fast(tab: BrowserTab) {
   draw_curve(tab, (35.0, 16.0), (315.0, 16.0))

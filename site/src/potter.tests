@@ -1,6 +1,6 @@
 // What the potter's show does to a person's own work.
 import test_tabs { BrowserTab, becomes_true, wait }
-import ./helpers { drag, open_studio, weights }
+import ./helpers { curve_shown, drag, draw_curve, open_studio, weights }
 
 with test_tabs
 
@@ -63,4 +63,16 @@ test "a tile that a person took over from the potter is theirs in the next show"
   }
 
   expect earlier_tiles(tab).first() == own
+}
+
+test "a person's curve can be had back after a show" {
+  set_time_limit(20m)
+  tab = open_studio()
+  draw_curve(tab, (150.0, 6.0), (200.0, 56.0))
+  own = curve_shown(tab)
+  tab.click("Show me")
+  wait(200ms)
+  expect curve_shown(tab) != own
+  tab.click("Yours")
+  expect curve_shown(tab) == own
 }
