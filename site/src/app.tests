@@ -1,6 +1,7 @@
 import test_tabs { BrowserTab, css, open_tab, role, wait }
 import ./helpers {
-  color_at, cool, drag, draw_curve, fire_fast, look, open_page, open_studio, point_at, weights,
+  color_at, cool, curve_shown, drag, draw_curve, fire_fast, look, open_page, open_studio, point_at,
+  weights,
 }
 
 with test_tabs
@@ -70,6 +71,22 @@ test "dragging on the graph redraws the curve, and a ready-made one replaces it"
   expect tab.attribute("Slow cool", "aria-pressed") == "false"
   tab.click("Quick")
   expect tab.is_visible(role(:img, "The firing curve, which peaks at 1235°. Drag to redraw it."))
+}
+
+test "no button loses the curve that a person drew last" {
+  set_time_limit(10m)
+  tab = open_studio()
+  draw_curve(tab, (60.0, 90.0), (100.0, 90.0))
+  draw_curve(tab, (150.0, 6.0), (200.0, 56.0))
+  own = curve_shown(tab)
+  for label in tab.texts(css("button:not(.jar)")) {
+    tab.click(label)
+    wait(100ms)
+  }
+
+  tab.click("Slow cool")
+  tab.click("Yours")
+  expect curve_shown(tab) == own and tab.attribute("Yours", "aria-pressed") == "true"
 }
 
 test "a firing makes the kiln glow, turns powder to glass, and runs an overlap" {
