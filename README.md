@@ -16,7 +16,8 @@ carving, and drips on the shelf. Cool it slowly with Zinc Frost in the mix, and 
 - **Brush.** Take a plain or carved tile, pick a jar, and drag. Each stroke is one coat, and you can
   add more while the kiln is hot. Each jar says where it would melt if mixed with the chosen one.
 - **Fire** (F). Drag on the graph to draw the curve, before or during a firing. Time in the blue band
-  grows crystals, a rise and fall there leaves a ring, and more heat dissolves them.
+  grows crystals, a rise and fall there leaves a ring, and more heat dissolves them. *Yours* brings
+  back the curve that you drew last.
 - **Look closer.** Point at the glaze to read its mixture. The weights show where it has all gone.
 - **Undo** (Ctrl+Z) takes back a stroke, a new tile or a whole firing, up to eight times. So you can
   try the same coats on another curve. A firing includes what was brushed on while it lasted. If you
@@ -97,5 +98,5 @@ It's all in site/src.
 | The views | app, stage, tiles, jars, firing, graph and readings |
 
 The page uses Stet's look, icons, tooltips, shortcuts and undo. It leaves out extra/zoomable and
-extra/gestures, since a drag here is a brush stroke and not a pan. The ready-made curves are buttons
-and not tabs, since they share one graph, and none is chosen once that's redrawn.
+extra/gestures, since a drag here is a brush stroke and not a pan. The curves are buttons and not
+tabs, since they share one graph.

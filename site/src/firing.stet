@@ -8,7 +8,7 @@ pub view Firing() {
   <section aria-label="Firing">
     <h2>"Draw a firing curve"</h2>
     <Graph/>
-    <div class="segmented" role="group" aria-label="Ready-made curves">
+    <div class="segmented" role="group" aria-label="Curves">
       for preset in Preset.all {
         <button
           class="small"
@@ -19,6 +19,15 @@ pub view Firing() {
           {preset.label}
         </button>
       }
+      <button
+        class="small"
+        data-tip="The curve that you drew last."
+        disabled={studio.own_curve is none}
+        aria-pressed={studio.own_curve == studio.plan}
+        on.click={if studio.own_curve is some(own) { studio.choose_curve(own) }}
+      >
+        "Yours"
+      </button>
     </div>
   </section>
 }

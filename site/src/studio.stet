@@ -20,6 +20,7 @@ pub var has_gpu: Bool? = none
 pub var glaze = Glaze.cobalt
 pub var brush_radius = 22
 pub var plan = Preset.slow_cool.curve()
+pub var own_curve: Curve? = none
 pub var kiln = Kiln()
 pub var can_undo = false
 pub var weights = Weights {}
@@ -97,7 +98,11 @@ fn paint(from: Vec2, to: Vec2, is_held: Bool) {
 
 pub fn choose_curve(chosen: Curve) { @plan = chosen }
 
-pub fn redraw_curve(from: (Point, Heat), to: (Point, Heat)) { @plan.draw_line(from, to) }
+// What a person draws is kept, since the potter or a ready-made curve may take its place.
+pub fn redraw_curve(from: (Point, Heat), to: (Point, Heat)) {
+  @plan.draw_line(from, to)
+  @own_curve = @plan
+}
 
 pub fn fire() {
   if @has_gpu != true { return }
