@@ -53,6 +53,17 @@ pub fn drag(tab: BrowserTab, from: (Int, Int), to: (Int, Int)) {
   wait(100ms)
 }
 
+// Holds a key for long enough that it repeats.
+pub fn hold_key(tab: BrowserTab, key: Str) {
+  tab.key_down(key)
+  for _ in 0..3 {
+    wait(200ms)
+    tab.key_repeat(key)
+  }
+
+  tab.key_up(key)
+}
+
 // Draws a line on the graph, between places in its viewBox.
 pub fn draw_curve(tab: BrowserTab, from: (F64, F64), to: (F64, F64)) {
   tab.point_at(css(".graph"), from.0, from.1)

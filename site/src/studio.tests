@@ -1,6 +1,6 @@
 // Undo, as a person uses it. Each tile here has a different weight, which tells them apart.
 import test_tabs { BrowserTab, css, wait }
-import ./helpers { color_at, cool, drag, fire_fast, look, open_studio, point_at, weights }
+import ./helpers { color_at, cool, drag, fire_fast, hold_key, look, open_studio, point_at, weights }
 
 with test_tabs
 
@@ -119,4 +119,16 @@ test "a drag is one step for Undo if it leaves any glaze, and no step if it miss
   }
 
   expect weight_after_undo(tab) == 0
+}
+
+test "Ctrl+Z takes back one step, even if it's held a moment too long" {
+  set_time_limit(20m)
+  tab = open_studio()
+  drag(tab, (40, 60), (200, 60))
+  glazed = weight(tab)
+  drag(tab, (40, 160), (200, 160))
+  tab.key_down("control")
+  hold_key(tab, "z")
+  tab.key_up("control")
+  expect weight(tab) == glazed
 }
