@@ -1,6 +1,8 @@
 // Undo, as a person uses it. Each tile here has a different weight, which tells them apart.
 import test_tabs { BrowserTab, css, wait }
-import ./helpers { color_at, cool, drag, fire_fast, hold_key, look, open_studio, point_at, weights }
+import ./helpers {
+  color_at, cool, drag, draw_curve, fire_fast, hold_key, look, open_studio, point_at, weights,
+}
 
 with test_tabs
 
@@ -131,4 +133,22 @@ test "Ctrl+Z takes back one step, even if it's held a moment too long" {
   hold_key(tab, "z")
   tab.key_up("control")
   expect weight(tab) == glazed
+}
+
+test "any other key that makes or takes a step does so once while it's held" {
+  set_time_limit(30m)
+  tab = open_studio()
+  drag(tab, (40, 60), (200, 60))
+  glazed = weight(tab)
+
+  // A firing on a cold curve is over at once, so each repeat could begin another.
+  draw_curve(tab, (30.0, 140.0), (318.0, 140.0))
+  hold_key(tab, "f")
+  tab.focus("Ribs")
+  hold_key(tab, "enter")
+  drag(tab, (40, 160), (200, 160))
+  tab.focus("Undo")
+  hold_key(tab, "enter")
+  expect weight(tab) == 0
+  expect List.filled_by(3, _ => weight_after_undo(tab)) == [glazed, glazed, 0]
 }
