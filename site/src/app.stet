@@ -21,7 +21,11 @@ view Page() {
 
   fn hear(event: KeyEvent) {
     potter.stop()
+
+    // A held key acts once, or it would run through all of Undo's steps in a moment.
+    if event.repeat and event.key == "Enter" { event.prevent_default() }
     shortcut = @listener.press(event, commands) else return
+    if event.repeat { return }
     match shortcut {
       :fire => studio.fire()
       :undo => studio.undo()
