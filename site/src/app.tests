@@ -73,6 +73,13 @@ test "dragging on the graph redraws the curve, and a ready-made one replaces it"
   expect tab.is_visible(role(:img, "The firing curve, which peaks at 1235°. Drag to redraw it."))
 }
 
+test "a right click on the graph leaves the curve alone" {
+  tab = open_tab("/")
+  before = curve_shown(tab)
+  tab.right_click(css(".graph"))
+  expect curve_shown(tab) == before
+}
+
 test "no button loses the curve that a person drew last" {
   set_time_limit(10m)
   tab = open_studio()
