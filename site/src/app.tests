@@ -80,6 +80,27 @@ test "a right click on the graph leaves the curve alone" {
   expect curve_shown(tab) == before
 }
 
+test "only the main button or the first finger draws, on the tile and on the graph" {
+  set_time_limit(10m)
+  surface = css(each("canvas", ".graph"))
+  tab = open_studio()
+  tab.finger_down(surface, 100.0, 40.0)
+  touched = (curve_shown(tab), weights(tab))
+  tab.finger_down(surface, 280.0, 90.0, finger: 2)
+  tab.finger_move(surface, 200.0, 60.0, finger: 2)
+  tab.finger_up(finger: 2)
+  expect (curve_shown(tab), weights(tab)) == touched
+
+  // The first finger is still drawing.
+  tab.finger_move(surface, 150.0, 60.0)
+  tab.finger_up()
+  drawn = (curve_shown(tab), weights(tab))
+  expect drawn != touched
+
+  tab.right_click(surface)
+  expect (curve_shown(tab), weights(tab)) == drawn
+}
+
 test "no button loses the curve that a person drew last" {
   set_time_limit(10m)
   tab = open_studio()
