@@ -41,15 +41,30 @@ fn place_of(event: PointerEvent) -> (Point, Heat) {
   )
 }
 
+// The pointer that's drawing, and where it last was.
+data Pen { id: Int, at: (Point, Heat) }
+
 pub view Graph() {
-  var pen: (Point, Heat)? = none
+  // Only one finger holds the pen, or a second one would draw a line from the first.
+  var pen: Pen? = none
   live line =
     List.filled_by(last_point + 1, i => "{x_of(F64(i))},{y_of(studio.plan.points[i])}").join(" ")
 
-  fn draw_to(event: PointerEvent) {
-    to = place_of(event)
-    studio.redraw_curve(@pen else to, to)
-    @pen = to
+  fn press(event: PointerEvent) {
+    if event.button != 0 or @pen is not none { return }
+    @pen = Pen { id: event.id, at: place_of(event) }
+    move(event)
+  }
+
+  fn move(event: PointerEvent) {
+    held = @pen else return
+    if held.id != event.id { return }
+    studio.redraw_curve(held.at, place_of(event))
+    @pen = Pen { id: event.id, at: place_of(event) }
+  }
+
+  fn lift(event: PointerEvent) {
+    if @pen?.id == event.id { @pen = none }
   }
 
   <svg
@@ -57,10 +72,10 @@ pub view Graph() {
     viewBox="0 0 {width} {height}"
     role="img"
     aria-label="The firing curve, which peaks at {studio.plan.points.max() else 0}°. Drag to redraw it."
-    on.pointerdown={draw_to(event)}
-    on.pointermove={if @pen is not none { draw_to(event) }}
-    on.pointerup={@pen = none}
-    on.pointercancel={@pen = none}
+    on.pointerdown={press(event)}
+    on.pointermove={move(event)}
+    on.pointerup={lift(event)}
+    on.pointercancel={lift(event)}
   >
     <Axes/>
     <polygon class="area" points="{left},{bottom} {@line} {x_of(last_point)},{bottom}"/>
