@@ -117,6 +117,16 @@ test "no button loses the curve that a person drew last" {
   expect curve_shown(tab) == own and tab.attribute("Yours", "aria-pressed") == "true"
 }
 
+test "a kiln that's switched off doesn't offer to redraw the rest of the curve" {
+  set_time_limit(10m)
+  tab = open_studio()
+  fire_fast(tab)
+  wait(600ms)
+  expect tab.has_text(css(".caption"), "redraw")
+  tab.click("Switch off")
+  expect not tab.has_text(css(".caption"), "redraw")
+}
+
 test "a firing makes the kiln glow, turns powder to glass, and runs an overlap" {
   set_time_limit(30m)
   tab = open_studio()
