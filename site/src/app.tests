@@ -127,6 +127,28 @@ test "a kiln that's switched off doesn't offer to redraw the rest of the curve" 
   expect not tab.has_text(css(".caption"), "redraw")
 }
 
+fn pyrometer(tab: BrowserTab) -> Int {
+  tab.texts(css(".pyrometer"))[0].replace("°", "").to_int() else panic("not a temperature")
+}
+
+type Ending = not_yet | switched_off | curve_ran_out
+
+test "the caption offers to redraw the curve just when the kiln would follow it" {
+  set_time_limit(20m)
+  ending = each(Ending.not_yet, :switched_off, :curve_ran_out)
+  tab = open_studio()
+  fire_fast(tab)
+  wait(600ms)
+  if ending == :switched_off { tab.click("Switch off") }
+  if ending == :curve_ran_out { draw_curve(tab, (30.0, 140.0), (318.0, 140.0)) }
+  wait(100ms)
+
+  (is_offered, before) = (tab.has_text(css(".caption"), "redraw"), pyrometer(tab))
+  draw_curve(tab, (35.0, 16.0), (315.0, 16.0))
+  wait(200ms)
+  expect is_offered == (pyrometer(tab) > before)
+}
+
 test "a firing makes the kiln glow, turns powder to glass, and runs an overlap" {
   set_time_limit(30m)
   tab = open_studio()
