@@ -68,6 +68,8 @@ view Caption() {
       "{design.lesson} Touch anything to take over."
     } else if studio.is_cold {
       "Brush one glaze over another, and then fire the tile."
+    } else if studio.kiln.stage == :cooling {
+      "The kiln is off, and cooling. You can still brush the tile."
     } else {
       "You can still brush the tile, and redraw the rest of the curve."
     }
