@@ -195,6 +195,15 @@ test "runny glaze at the foot hangs in a thread, and makes a puddle on the shelf
 
   after = weights(tab)
   expect before[2] == 0 and after[2] > 0.5 and after[3] == before[3]
+
+  // The thread's side, its lower end, and the bead along the foot.
+  for (x, y) in [(122, 222), (123, 232), (115, 214)] { expect has_reading(tab, x, y) }
+}
+
+fn has_reading(tab: BrowserTab, x: Int, y: Int) -> Bool {
+  point_at(tab, x, y)
+  wait(300ms)
+  tab.is_visible(css(".parts"))
 }
 
 fn is_blue(tab: BrowserTab, x: Int, y: Int) -> Bool {
