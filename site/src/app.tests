@@ -196,8 +196,22 @@ test "runny glaze at the foot hangs in a thread, and makes a puddle on the shelf
   after = weights(tab)
   expect before[2] == 0 and after[2] > 0.5 and after[3] == before[3]
 
-  // The thread's side, its lower end, and the bead along the foot.
-  for (x, y) in [(122, 222), (123, 232), (115, 214)] { expect has_reading(tab, x, y) }
+  // Below the foot, all that's drawn as glaze has a reading, and what's well clear of it has none.
+  var glazed: List<(Int, Int)> = [(122, 222), (123, 232), (115, 214)], clear = List<(Int, Int)>()
+  for y in 214..248 by 3 {
+    for x in 60 + y % 7..180 by 7 {
+      around = List.filled_by(9, n => is_blue(tab, x + (n % 3 - 1) * 3, y + (n / 3 - 1) * 3))
+      if around[4] {
+        glazed.push((x, y))
+      } else if y < 229 and not around.has(true) {
+        clear.push((x, y))
+      }
+    }
+  }
+
+  expect glazed.size > 30 and clear.size > 30
+  expect glazed.filter(((x, y)) => not has_reading(tab, x, y)) == []
+  expect clear.filter(((x, y)) => has_reading(tab, x, y)) == []
 }
 
 fn has_reading(tab: BrowserTab, x: Int, y: Int) -> Bool {
