@@ -1,7 +1,9 @@
 // Weighs the glaze where it lies, and samples one cell. The GPU adds up each row, so that only a
 // few numbers have to come back to the page.
 import gpu
+import shading { Vec2 }
 import ./cell { Cell, crystal_recipe }
+import ./drips
 import ./layout { columns, rows, tile_foot }
 import ./mixture
 import ./tile { Tile }
@@ -20,10 +22,13 @@ pub data Weights { on_tile: Int = 0, crystal: Int = 0, dripped: Int = 0, total: 
 
 pub data Assay { weights: Weights, sample: Cell }
 
-pub fn Pending.of(tile: Tile, x: Int, y: Int) -> Pending {
+pub fn Pending.of(tile: Tile, pointer: Vec2) -> Pending {
   Pending {
     rows: gpu.Buffer.filled_by(rows, row => weigh_row(tile, row)),
-    sample: gpu.Buffer.filled_by(1, _ => tile.cell_at(x, y)),
+    sample: gpu.Buffer.filled_by(1, _ => {
+      (x, y) = drips.cell_in_front(pointer, tile)
+      tile.cell_at(x, y)
+    }),
   }
 }
 

@@ -44,21 +44,49 @@ fn plain_color(glaze: Sample) -> Rgb { face.body_color(Sample { ..glaze, travel:
 
 // The distance to the hanging glass, which is negative inside it.
 fn outline(at: Vec2, maps: Maps) -> F32 {
-  from_corner = min(at.x - tile_left, tile_right - at.x)
-  depth = min(maps.depth_at(vec2(at.x, tile_foot - 1.5)), 6)
-  sag = depth * 0.7 * smoothstep(0, 14, from_corner) - 1 - smoothstep(1.8, 0.8, depth) * 5
-  bead = at.y - tile_foot - sag
+  bead = at.y - tile_foot - sag(at.x, maps.depth_at(vec2(at.x, tile_foot - 1.5)))
 
   // A thread is a string of balls, each as large as the glaze in its row.
   var thread: F32 = 9
   for k in -4..=4 {
     center = vec2(spout_at(at.x), (at.y + F32(k) * 0.6).clamp(tile_foot + 0.5, shelf_row - 0.5))
-    radius = min(maps.depth_at(center), 8).sqrt() * 1.4 - 0.95
+    radius = thread_radius(maps.depth_at(center))
     thread = min(thread, (at - center).length() - radius + smoothstep(0, -0.3, radius) * 9)
   }
 
   // They flow into each other with no corner.
   min(bead, thread) - saturate(1 - abs(bead - thread) / 4).powi(2)
+}
+
+// How far the bead hangs below the foot, where the glaze above it is this deep.
+fn sag(x: F32, depth: F32) -> F32 {
+  from_corner = min(x - tile_left, tile_right - x)
+  min(depth, 6) * 0.7 * smoothstep(0, 14, from_corner) - 1 - smoothstep(1.8, 0.8, depth) * 5
+}
+
+fn thread_radius(depth: F32) -> F32 { min(depth, 8).sqrt() * 1.4 - 0.95 }
+
+// The cell whose glaze is drawn at a point. The threads and the bead are wider than their cells,
+// and are in front of the shelf. Their outline is rounded off, so this allows a little for that.
+pub fn cell_in_front(at: Vec2, tile: Tile) -> (Int, Int) {
+  (x, y) =
+    (at.x.floor().to_int_clamped(-1, layout.columns), at.y.floor().to_int_clamped(-1, layout.rows))
+  if tile_foot <= y < shelf_row and tile_left <= x < tile_right {
+    spout = layout.spout_near(x)
+    for offset in [0, -1, 1, -2, 2, -3] {
+      row = (y + offset).clamp(tile_foot, shelf_row - 1)
+      radius = thread_radius(tile.depth_at(spout, row))
+      if radius > 0 and (at - layout.center_of(spout, row)).length() < radius + 1 {
+        return (spout, row)
+      }
+    }
+
+    if at.y - tile_foot < sag(at.x, tile.depth_at(x, tile_foot - 2)) + 1.5 {
+      return (x, tile_foot - 1)
+    }
+  }
+
+  layout.cell_shown_at(at)
 }
 
 fn spout_at(x: F32) -> F32 {

@@ -60,7 +60,8 @@ const foreshortening: F32 = 0.42
 
 pub fn shelf_row_at(y: F32) -> F32 { shelf_row + abs(y - shelf_row) / foreshortening }
 
-// The cell that's drawn at a point. Where there's none, it's a corner that never has any glaze.
+// The cell that lies at a point of the picture. Where there's none, it's a corner that never has
+// any glaze.
 pub fn cell_shown_at(at: Vec2) -> (Int, Int) {
   is_past_shelf = at.y > shelf_row and shelf_row_at(at.y) >= rows
   row = if shelf_row_at(at.y) < rows { shelf_row_at(at.y) } else { at.y }

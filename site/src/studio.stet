@@ -11,7 +11,6 @@ import ./cell { Cell }
 import ./curve { Curve, Heat, Point, Preset }
 import ./glazes { Glaze }
 import ./kiln { Kiln }
-import ./layout
 import ./picture { Cursor }
 
 const ticks_per_second = 120.0
@@ -157,8 +156,7 @@ task play {
     }
 
     if not take_readings.running {
-      (x, y) = layout.cell_shown_at(@pointer else Vec2.zero())
-      take_readings(Pending.of(bench.tile, x, y))
+      take_readings(Pending.of(bench.tile, @pointer else Vec2.zero()))
     }
 
     graphics.resize_to_display(canvas, most_pixels: 2_500_000)
