@@ -23,6 +23,8 @@ carving, and drips on the shelf. Cool it slowly with Zinc Frost in the mix, and 
   try the same coats on another curve. A firing includes what was brushed on while it lasted. If you
   take a new tile in mid-firing, Undo gives back the old one as it was before that firing. Undo in
   mid-stroke ends the stroke. A drag that stays clear of the tile isn't a step.
+- **Use the keys.** Tab to the picture or the graph. The arrows move the brush or the pen, and holding
+  Space presses it down. The readings follow the brush.
 
 Nothing is saved, and the tile is lost if the browser takes its GPU away.
 

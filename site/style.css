@@ -35,7 +35,7 @@ h2 { margin: 0; font: 600 11px var(--font-sans); letter-spacing: 0.09em; text-tr
 .size input { flex: 1; }
 
 .pyrometer { position: absolute; top: 10px; right: 16px; margin: 0; font: 30px var(--font-heading); font-variant-numeric: tabular-nums; color: #ffe9c9; text-shadow: 0 1px 8px #000; pointer-events: none; }
-.graph { width: 100%; touch-action: none; user-select: none; cursor: crosshair; }
+.graph { display: block; width: 100%; touch-action: none; user-select: none; cursor: crosshair; }
 .graph text { font-size: 9px; fill: var(--muted-foreground); }
 .graph .rule { stroke: #ffffff14; }
 .graph rect.window { fill: #9cc4ff16; }
@@ -44,6 +44,16 @@ h2 { margin: 0; font: 600 11px var(--font-sans); letter-spacing: 0.09em; text-tr
 .graph .curve { fill: none; stroke: #f29a4e; stroke-width: 2; stroke-linejoin: round; }
 .graph line.now { stroke: #ffe9c966; }
 .graph circle.now { fill: #ffe9c9; }
+/* The keys are explained only to someone who's using them. A click focuses the drawing itself. */
+canvas, .graph, .kiln { outline: none; }
+.pad { position: relative; scroll-margin-block: 52px; }
+.kiln:focus-visible::after { content: ""; position: absolute; inset: 0; border: 2px solid var(--primary); pointer-events: none; }
+.keys { display: none; pointer-events: none; }
+:is(.kiln, .pad):focus-visible .keys { display: block; }
+p.keys { position: absolute; margin: 0; padding: 2px 6px; border-radius: 4px; font-size: 11.5px; color: #ffe9c9; background: #000; }
+.kiln p.keys { top: 10px; left: 10px; }
+.pad p.keys { bottom: calc(100% + 4px); left: 0; }
+circle.keys { fill: none; stroke: #fff; stroke-width: 1.5; }
 /* Fire stays in reach when the controls have to scroll. */
 .actions { --gap: 8px; position: sticky; bottom: -10px; margin-block: -8px; padding-block: 6px; background: var(--background); }
 .actions button:first-child { flex: 1; }
@@ -58,8 +68,8 @@ h2 { margin: 0; font: 600 11px var(--font-sans); letter-spacing: 0.09em; text-tr
 .colorant { --role: #d98fc4; }
 .bar { display: flex; height: 8px; overflow: hidden; border-radius: 4px; }
 .bar span { background: var(--role); box-shadow: inset -1px 0 var(--background); }
-.parts { display: flex; flex-wrap: wrap; gap: 0 9px; margin: 0; padding: 0; list-style: none; font-size: 11.5px; line-height: 1.35; }
-.parts li { margin: 0; color: var(--role); }
+.parts, .roles { display: flex; flex-wrap: wrap; gap: 0 9px; margin: 0; padding: 0; list-style: none; font-size: 11.5px; line-height: 1.35; }
+.parts li, .roles li { margin: 0; color: var(--role); }
 .weights { display: grid; grid-template-columns: repeat(4, 1fr); margin: 0; padding-top: 5px; border-top: 1px solid var(--border); }
 .weights dt { font-size: 11px; font-weight: 400; color: var(--muted-foreground); }
 .weights dd { margin: 0; font-variant-numeric: tabular-nums; }

@@ -1,6 +1,7 @@
-// The graph of the firing curve, which is redrawn by dragging across it.
+// The graph of the firing curve, which is redrawn by dragging across it or with the keys.
 import ./crystals
 import ./curve { Heat, Point, hottest, last_point, room_temperature }
+import ./hand { Holder, arrow_of }
 import ./studio
 
 // The graph's size, and the part of it that's inside the axes.
@@ -41,51 +42,86 @@ fn place_of(event: PointerEvent) -> (Point, Heat) {
   )
 }
 
-// The pointer that's drawing, and where it last was.
-data Pen { id: Int, at: (Point, Heat) }
+// Where an arrow key takes the pen. Its steps are longer where the scale is squeezed.
+fn nudged(pen: (Point, Heat), dx: Int, dy: Int) -> (Point, Heat) {
+  step = if F64(pen.1 - dy) > knee { 10 } else { 110 }
+  ((pen.0 + dx).clamp(0, last_point), (pen.1 - dy * step).clamp(room_temperature, hottest))
+}
 
 pub view Graph() {
-  // Only one finger holds the pen, or a second one would draw a line from the first.
-  var pen: Pen? = none
+  var holder: Holder? = none
+  var pen: (Point, Heat) = (last_point / 2, 1100)
+
+  fn press(hand: Holder, place: (Point, Heat)) {
+    if @holder is not none { return }
+    (@holder, @pen) = (hand, place)
+    move(hand, place)
+  }
+
+  fn move(hand: Holder, place: (Point, Heat)) {
+    if @holder is not none {
+      if @holder != hand { return }
+      studio.redraw_curve(@pen, place)
+    }
+
+    @pen = place
+  }
+
+  fn lift(hand: Holder) {
+    if @holder == hand { @holder = none }
+  }
+
+  fn steer(event: KeyEvent) {
+    if event.key == " " {
+      press(:keys, @pen)
+    } else {
+      (dx, dy) = arrow_of(event) else return
+      move(:keys, nudged(@pen, dx, dy))
+    }
+
+    event.prevent_default()
+  }
+
+  <div
+    class="pad"
+    role="application"
+    aria-label="Pen"
+    aria-describedby="pen-keys"
+    tabindex="0"
+    on.keydown={steer(event)}
+    on.keyup={if event.key == " " { lift(:keys) }}
+    on.focusout={lift(:keys)}
+  >
+    <svg
+      class="graph"
+      viewBox="0 0 {width} {height}"
+      role="img"
+      tabindex="-1"
+      aria-label="The firing curve, which peaks at {studio.plan.points.max() else 0}°. Drag to redraw it."
+      on.pointerdown={if event.button == 0 { press(:pointer(event.id), place_of(event)) }}
+      on.pointermove={move(:pointer(event.id), place_of(event))}
+      on.pointerup={lift(:pointer(event.id))}
+      on.pointercancel={lift(:pointer(event.id))}
+    >
+      <Axes/>
+      <Plot/>
+      <circle class="keys" cx={x_of(F64(@pen.0))} cy={y_of(@pen.1)} r="4"/>
+    </svg>
+    <p class="keys" id="pen-keys">"Arrows move the pen ({@pen.1}°). Hold Space to draw."</p>
+  </div>
+}
+
+view Plot() {
   live line =
     List.filled_by(last_point + 1, i => "{x_of(F64(i))},{y_of(studio.plan.points[i])}").join(" ")
 
-  fn press(event: PointerEvent) {
-    if event.button != 0 or @pen is not none { return }
-    @pen = Pen { id: event.id, at: place_of(event) }
-    move(event)
+  <polygon class="area" points="{left},{bottom} {@line} {x_of(last_point)},{bottom}"/>
+  <polyline class="curve" points={@line}/>
+  if not studio.is_cold {
+    x = x_of(F64(studio.kiln.tick) / curve.ticks_per_point)
+    <line class="now" x1={x} x2={x} y1={top} y2={bottom}/>
+    <circle class="now" cx={x} cy={y_of(studio.kiln.temperature)} r="4"/>
   }
-
-  fn move(event: PointerEvent) {
-    held = @pen else return
-    if held.id != event.id { return }
-    studio.redraw_curve(held.at, place_of(event))
-    @pen = Pen { id: event.id, at: place_of(event) }
-  }
-
-  fn lift(event: PointerEvent) {
-    if @pen?.id == event.id { @pen = none }
-  }
-
-  <svg
-    class="graph"
-    viewBox="0 0 {width} {height}"
-    role="img"
-    aria-label="The firing curve, which peaks at {studio.plan.points.max() else 0}°. Drag to redraw it."
-    on.pointerdown={press(event)}
-    on.pointermove={move(event)}
-    on.pointerup={lift(event)}
-    on.pointercancel={lift(event)}
-  >
-    <Axes/>
-    <polygon class="area" points="{left},{bottom} {@line} {x_of(last_point)},{bottom}"/>
-    <polyline class="curve" points={@line}/>
-    if not studio.is_cold {
-      x = x_of(F64(studio.kiln.tick) / curve.ticks_per_point)
-      <line class="now" x1={x} x2={x} y1={top} y2={bottom}/>
-      <circle class="now" cx={x} cy={y_of(studio.kiln.temperature)} r="4"/>
-    }
-  </svg>
 }
 
 view Axes() {

@@ -11,3 +11,9 @@ test "a drag that leaves the graph stays within the kiln's limits" {
   expect place_of(PointerEvent { x: 999.0, y: -999.0, width, height }) == (48, 1320)
   expect place_of(PointerEvent { x: -999.0, y: 999.0, width, height }) == (0, 20)
 }
+
+test "the arrows take the pen in short steps above 900°, in long ones below, and no further than the limits" {
+  expect nudged((5, 900), 0, -1) == (5, 910) and nudged((5, 910), 0, 1) == (5, 900)
+  expect nudged((5, 900), 0, 1) == (5, 790) and nudged((5, 790), 0, -1) == (5, 900)
+  expect nudged((0, 20), -1, 1) == (0, 20) and nudged((48, 1320), 1, -1) == (48, 1320)
+}

@@ -42,7 +42,7 @@ fn outcome(tab: BrowserTab) -> Outcome {
 test "the keys make the same tile, reading and curve that the mouse does" {
   set_time_limit(20m)
   mouse = open_studio()
-  draw_curve(mouse, (151.0, 34.45), (198.0, 34.45))
+  draw_curve(mouse, (151.0, 39.25), (198.0, 39.25))
   drag(mouse, (80, 107), (160, 107))
   mouse.click("Oat Milk")
   drag(mouse, (160, 107), (160, 147))
@@ -53,7 +53,7 @@ test "the keys make the same tile, reading and curve that the mouse does" {
   tab = open_studio()
   tab_to(tab, css(".pad"))
   press_times(tab, "left", 4)
-  press_times(tab, "up", 10)
+  press_times(tab, "up", 8)
   drag_by_keys(tab, "right", 8)
   tab_to(tab, css(".kiln"))
   press_times(tab, "left", 10)
@@ -80,6 +80,16 @@ test "leaving the picture with Space held lifts the brush" {
   dabbed = weights(tab)[3]
   press_times(tab, "right", 10)
   expect dabbed > 0 and weights(tab)[3] == dabbed
+}
+
+test "the keys are explained to someone who tabs to the picture, and not after a drag" {
+  set_time_limit(10m)
+  tab = open_studio()
+  drag(tab, (80, 107), (160, 107))
+  tab.press("f")
+  expect not tab.is_visible(css(".keys"))
+  tab_to(tab, css(".kiln"))
+  expect tab.is_visible(css(".keys"))
 }
 
 test "nothing is told only in a title, which the keyboard can't show" {

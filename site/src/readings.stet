@@ -1,6 +1,6 @@
 // What the glaze under the pointer is made of, and where all of it has gone.
 import ./cell { Cell }
-import ./mixture { Ingredient }
+import ./mixture { Ingredient, Role }
 import ./studio
 
 pub view Readings() {
@@ -13,6 +13,9 @@ pub view Readings() {
         <Sample cell={cell}/>
       } else {
         <p class="note">"Point at some glaze to see its mixture."</p>
+        <ul class="roles" aria-label="What the colors mean">
+          for role in Role.all { <li class={role.name}>{role.label}</li> }
+        </ul>
       }
     </div>
     <dl class="weights">
@@ -44,9 +47,7 @@ view Sample(cell: Cell) {
     for ingredient in Ingredient.all {
       percent = mixture.percent(cell.glaze, ingredient)
       if percent > 0 {
-        <li class={ingredient.role.name} title={ingredient.role.label}>
-          "{percent}% {ingredient.name}"
-        </li>
+        <li class={ingredient.role.name}>"{percent}% {ingredient.name}"</li>
       }
     }
   </ul>

@@ -1,6 +1,7 @@
 // The picture of the kiln, and the words that are laid over it.
 import browser
 import shading { Vec2, vec2 }
+import ./hand { Holder, arrow_of }
 import ./layout
 import ./potter
 import ./studio
@@ -11,49 +12,72 @@ fn place_of(event: PointerEvent) -> Vec2 {
   camera.top_left + vec2(F32(event.x), F32(event.y)) / size * camera.size
 }
 
-// The pointer that's brushing, and where it last was.
-data Grip { id: Int, at: Vec2 }
+// The keys reach the tile and all of the shelf that glaze can.
+const keys_reach = vec2(layout.columns, 250)
 
 pub view Stage() {
-  // Only one finger holds the brush, or a second one would draw a line from the first.
-  var grip: Grip? = none
+  var holder: Holder? = none
+  var at = layout.center_of(layout.columns / 2, layout.tile_foot / 2)
 
-  fn press(event: PointerEvent) {
-    if event.button != 0 or @grip is not none { return }
-    @grip = Grip { id: event.id, at: place_of(event) }
+  fn press(hand: Holder, place: Vec2) {
+    if @holder is not none { return }
+    (@holder, @at) = (hand, place)
     studio.load_brush()
-    move(event)
+    move(hand, place)
   }
 
-  fn move(event: PointerEvent) {
-    at = place_of(event)
-    if @grip is some(held) {
-      if held.id != event.id { return }
-      studio.brush(held.at, at)
-      @grip = Grip { id: event.id, at }
+  fn move(hand: Holder, place: Vec2) {
+    if @holder is not none {
+      if @holder != hand { return }
+      studio.brush(@at, place)
     }
 
-    studio.hover(at)
+    @at = place
+    studio.hover(place)
   }
 
-  fn lift(event: PointerEvent) {
-    held = @grip else return
-    if held.id != event.id { return }
-    studio.lift_brush(held.at)
-    @grip = none
+  fn lift(hand: Holder) {
+    if @holder != hand { return }
+    studio.lift_brush(@at)
+    @holder = none
   }
 
-  <div class="kiln">
+  fn steer(event: KeyEvent) {
+    if event.key == " " {
+      press(:keys, @at)
+    } else {
+      (dx, dy) = arrow_of(event) else return
+      step = vec2(F32(dx), F32(dy)) * if event.shift { 1 } else { 4 }
+      move(:keys, (@at + step).max(Vec2.zero()).min(keys_reach))
+    }
+
+    event.prevent_default()
+  }
+
+  <div
+    class="kiln"
+    role="application"
+    aria-label="Brush"
+    aria-describedby="brush-keys"
+    tabindex="0"
+    on.keydown={steer(event)}
+    on.keyup={if event.key == " " { lift(:keys) }}
+    on.focusout={lift(:keys)}
+  >
     <canvas
       role="img"
+      tabindex="-1"
       aria-label="An upright tile on a kiln shelf. Drag across it to brush on a coat of glaze."
       on.mount={studio.show_on(element)}
-      on.pointerdown={press(event)}
-      on.pointermove={move(event)}
-      on.pointerup={lift(event)}
-      on.pointercancel={lift(event)}
+      on.pointerdown={if event.button == 0 { press(:pointer(event.id), place_of(event)) }}
+      on.pointermove={move(:pointer(event.id), place_of(event))}
+      on.pointerup={lift(:pointer(event.id))}
+      on.pointercancel={lift(:pointer(event.id))}
       on.pointerleave={studio.hover(none)}
     ></canvas>
+    <p class="keys" id="brush-keys">
+      "The arrows move the brush, finely with Shift. Hold Space to brush."
+    </p>
     if not studio.is_cold { <p class="pyrometer">"{studio.kiln.temperature}°"</p> }
     <Caption/>
   </div>
