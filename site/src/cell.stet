@@ -117,6 +117,17 @@ pub fn Cell.crystallized(self, units: i32, temperature: Degrees) -> Cell {
   claim if not @is_molten(temperature) { identical(result, self) }
   claim min(units, 0) <= result.crystal - @crystal <= max(units, 0)
 
+  // A molten cell does all that it's asked, unless it runs out of material or of room.
+  spec zinc_left = mixture.amount(result.glaze, :zinc)
+  spec silica_left = mixture.amount(result.glaze, :silica)
+  claim if @is_molten(temperature) and result.crystal - @crystal != units {
+    if units > 0 {
+      zinc_left < 2 or silica_left == 0 or result.crystal == capacity
+    } else {
+      result.crystal == 0 or zinc_left > capacity - 2 or silica_left == capacity
+    }
+  }
+
   if units == 0 or not @is_molten(temperature) { return self }
   (zinc, silica) = (@glaze[Int(Ingredient.zinc)], @glaze[Int(Ingredient.silica)])
   most_grown = min(capacity - @crystal, min(zinc / 2, silica))

@@ -21,6 +21,13 @@ pub type Kiln {
 pub fn Kiln.new() -> Kiln { Kiln {} }
 
 pub fn Kiln.light(edit self) {
+  // Lighting it again doesn't put off the end of a firing.
+  claim if old @stage == :idle {
+    @stage == :firing and @tick == 0
+  } else {
+    identical(self, old self)
+  }
+
   if @stage == :idle { (@stage, @tick) = (:firing, 0) }
 }
 
@@ -53,7 +60,7 @@ pub fn Kiln.advance(edit self, curve: Curve) {
 }
 
 // A number that's never negative, and that each tick brings down.
-spec fn Kiln.work_left(self) -> Int {
+pub spec fn Kiln.work_left(self) -> Int {
   claim result >= 0
 
   if @stage == :firing { curve.hottest + 1 + last_tick - @tick } else { @temperature }

@@ -72,6 +72,12 @@ pub fn Tile.paint(edit self, edit bristles: Brush, dab: Dab) {
 // Moves the kiln on by a tick, and fires the tile at the temperature that the kiln then shows.
 pub fn Tile.advance(edit self, edit kiln: Kiln, curve: Curve) {
   claim rules.allow_tick((old self).cells(), @cells(), i32(kiln.temperature))
+  claim kiln.stage == :idle or kiln.work_left() < (old kiln).work_left()
+
+  // The ledger gets all of the kiln's heat, whenever that could melt anything.
+  claim if kiln.temperature >= mixture.lowest_melting_point {
+    ledger.follows(@plans.items(), (old self).cells(), @cells(), i32(kiln.temperature))
+  }
 
   kiln.advance(curve)
   if kiln.can_melt() { @fire(i32(kiln.temperature)) }
