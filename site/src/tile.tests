@@ -121,6 +121,10 @@ test "a tile in the kiln is untouched just below its melting point, and moves ju
   soak(edit hotter, 1146)
   expect cooler.ledger.cells.items() == glazed.ledger.cells.items()
   expect hotter.ledger.cells.items() != glazed.ledger.cells.items()
+
+  // No claim covers the finish, which is what a person sees of melting.
+  expect cooler.films.cells.items().all(film => film.fused == 0)
+    and hotter.films.at(120, 40).fused > 0
 }
 
 // How much of each ingredient these rows hold.
@@ -187,6 +191,35 @@ test "slow cooling grows crystals from an overlap's zinc, and heat dissolves the
   hold(edit tile, 1220, 280)
   expect crystal_in(tile, 0, rows) == 0
   expect tile.blooms.cells.items().all(bloom => bloom.radius == 0)
+}
+
+fn zinc_percent(tile: Tile, x: Int, y: Int) -> F64 {
+  F64(mixture.amount(tile.cell_at(x, y).glaze, :zinc)) * 100 / F64(bulk_at(tile, x, y))
+}
+
+test "a crystal draws zinc from the glaze around it, and not just from under itself" {
+  set_time_limit(10m)
+  brushed = frosted()
+  var tile = copy brushed
+  hold(edit tile, 1070, 1000)
+
+  // How many points of zinc each cell of clear glass has lost, in the first overlap.
+  var beside = List<F64>(), elsewhere = List<F64>()
+  for y in 6..34 {
+    for x in 20..220 {
+      if tile.cell_at(x, y).crystal > 0 { continue }
+      lost = zinc_percent(brushed, x, y) - zinc_percent(tile, x, y)
+      sides = [(x - 1, y), (x + 1, y), (x, y - 1), (x, y + 1)]
+      if sides.any(it => tile.cell_at(it.0, it.1).crystal > 0) {
+        beside.push(lost)
+      } else {
+        elsewhere.push(lost)
+      }
+    }
+  }
+
+  expect beside.size > 30 and beside.sum() / F64(beside.size) > 0.5
+  expect (elsewhere.sum() / F64(elsewhere.size)).abs() < 0.1
 }
 
 test "fast cooling leaves next to no crystal" {
