@@ -9,6 +9,19 @@ carving, and drips on the shelf. Cool it slowly with Zinc Frost in the mix, and 
     stet prove   # proves the claims
     stet test    # runs the tests, which takes some minutes, since they fire whole tiles in software
 
+## Open questions
+
+The spec doesn't settle these. Each says what the page does today, and then what it could do.
+
+- **Should a tile be saved?** It's lost without warning on a reload, or if the browser takes its GPU
+  away, as it may after a sleep. The page could keep a copy of about 6 MB, or ask before it's closed.
+- **Should there be a Redo?** Undoing a firing loses it for good. So does a new tile or *Show me* in
+  mid-firing, along with what was brushed on while it was hot. Those could each be kept as a step.
+- **How should a finger read the tile?** A touch always brushes, so it adds to what it reads. There
+  could be a tool that only looks.
+- **Where do crystals in the drips and the puddle belong?** They're weighed as *Dripped*, so *In
+  crystals* can be a third of all that there are. Counting them there would make *Dripped* go down.
+
 ## What you can do
 
 - **Watch.** A potter glazes and fires six designs in turn, until you touch something. *Show me*
@@ -22,11 +35,10 @@ carving, and drips on the shelf. Cool it slowly with Zinc Frost in the mix, and 
 - **Undo** (Ctrl+Z) takes back a stroke, a new tile or a whole firing, up to eight times. So you can
   try the same coats on another curve. A firing includes what was brushed on while it lasted. If you
   take a new tile in mid-firing, Undo gives back the old one as it was before that firing. Undo in
-  mid-stroke ends the stroke. A drag that stays clear of the tile isn't a step.
+  mid-stroke ends the stroke. A drag that stays clear of the tile isn't a step, and a held key
+  acts once.
 - **Use the keys.** Tab to the picture or the graph. The arrows move the brush or the pen, and holding
   Space presses it down. The readings follow the brush.
-
-Nothing is saved, and the tile is lost if the browser takes its GPU away.
 
 ## Its rules
 
@@ -54,17 +66,18 @@ the same code that runs on the GPU, for every tick and at the temperature that t
 - **The brush only adds, and only on the tile.** A cell gets the jar's exact recipe, but for 0.8 to
   2.8 times its coarse iron and rutile, or gets nothing if it's full. A stroke only tops up its own
   coat, so however long it lingers, it leaves at most 2.4 coats' worth of the recipe in a cell.
-- **Every firing ends cold,** even if its curve is redrawn along the way.
+- **Every firing ends cold,** even if its curve is redrawn or it's lit again along the way.
 
 It's also proved that a percentage is rounded to the nearest point, and that the three weights add
 up to the fourth.
 
 The proofs stop at the floats and at the page. They don't say what the physics asks for, how thick a
-coat the brush asks for, or that the page passes on each drag and each tick. It's proved that nothing
-melts early, but only tested that the tile gets all of the kiln's heat. The proofs take the formula
-for a melting point, the recipes and the layout as given. The browser, its driver and the compiler
-are trusted. Each cell keeps its melting point, and wherever the compiler can't show that this
-matches its glaze, it's **checked at run time** as the cell is made.
+coat the brush asks for, or that the page passes on each drag and each tick. So physics that asked
+for nothing would pass them. Nor do they cover the finish, which is whether glaze is drawn as powder
+or as glass, or that the kiln follows its curve. The proofs take the formula for a melting point,
+the recipes and the layout as given. The browser, its driver and the compiler are trusted. Each cell
+keeps its melting point, and wherever the compiler can't show that this matches its glaze, it's
+**checked at run time** as the cell is made.
 
 The rest is **only tested**, including these rules.
 
@@ -74,13 +87,16 @@ The rest is **only tested**, including these rules.
   is too loose to promise it.
 - **Each stroke is one coat.** A slow or wobbly one is as thick as a straight one, and keeps its
   bristle marks. It's heavier only by its extra width.
+- **Only melting makes glass.** The brush dulls just the cells that it adds to.
+- **A crystal draws on its neighbors.** Most of it comes from the glaze that it covers, and the glaze
+  beside it loses up to about a point of zinc.
 - **A puddle is rounded at any size.** The shelf sags under the drips, so a puddle finds its own wavy
   edge, and never gets to the shelf's. What can't drip yet waits in a thick band at the tile's foot.
 
 So are the formula for a melting point, that overlaps run while single glazes don't, that runs
 dissolve what they cross, pooling, dripping, where and when crystals grow, and their rings, and also
-Undo, the weighing, the controls and the picture. The page's tests open it with a GPU and look for
-powder, glass, glowing coils, runs, streaks, pools, threads, puddles, crystals, crazing and
+Undo, the weighing, the controls, the keys and the picture. The page's tests open it with a GPU and
+look for powder, glass, glowing coils, runs, streaks, pools, threads, puddles, crystals, crazing and
 highlights. Nothing checks the frame rate on a real GPU.
 
 The picture takes some liberties. A real kiln's glare would hide every color. The finest streaks and
@@ -97,7 +113,7 @@ It's all in site/src.
 | The physics | tile, which uses layout, carving, brush, film, flow and crystals |
 | The picture | picture, which uses maps, optics, light, room, face, frost and drips |
 | The page's state | studio, which uses bench and assay, and potter with its designs |
-| The views | app, stage, tiles, jars, firing, graph and readings |
+| The views | app, stage, tiles, jars, firing, graph and readings, with hand for the keys |
 
 The page uses Stet's look, icons, tooltips, shortcuts and undo. It leaves out extra/zoomable and
 extra/gestures, since a drag here is a brush stroke and not a pan. The curves are buttons and not
