@@ -89,7 +89,7 @@ The rest is **only tested**, including these rules.
   bristle marks. It's heavier only by its extra width.
 - **Only melting makes glass.** The brush dulls just the cells that it adds to.
 - **A crystal draws on its neighbors.** Most of it comes from the glaze that it covers, and the glaze
-  beside it loses up to about a point of zinc.
+  beside it loses a little zinc too.
 - **A puddle is rounded at any size.** The shelf sags under the drips, so a puddle finds its own wavy
   edge, and never gets to the shelf's. What can't drip yet waits in a thick band at the tile's foot.
 
