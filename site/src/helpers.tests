@@ -5,10 +5,10 @@ import ./film { Film }
 import ./layout { columns, rows, shelf_row }
 
 // In this window the canvas is 480 pixels by 450, so a cell is a pixel and a half.
-pub fn open_page() -> BrowserTab {
+pub fn open_page(width: Int = 840, height: Int = 450) -> BrowserTab {
   tab = open_blank_tab()
   tab.add_gpu()
-  tab.resize(840, 450)
+  tab.resize(width, height)
   tab.set_frame_rate(10)
   tab.set_gpu_drawing(false)
   tab.visit("/")
@@ -19,8 +19,8 @@ pub fn open_page() -> BrowserTab {
 fn to_pixels(x: Int, y: Int) -> (F64, F64) { ((F64(x) + 40.5) * 1.5, (F64(y) + 20.5) * 1.5) }
 
 // Takes over from the potter, with a bare tile and a brush full of Deep Cobalt.
-pub fn open_studio() -> BrowserTab {
-  tab = open_page()
+pub fn open_studio(width: Int = 840, height: Int = 450) -> BrowserTab {
+  tab = open_page(width: width, height: height)
   tab.click("Plain")
   tab.click("Deep Cobalt")
   tab.type("Brush size", "22")
@@ -51,6 +51,28 @@ pub fn drag(tab: BrowserTab, from: (Int, Int), to: (Int, Int)) {
   point_at(tab, to.0, to.1)
   tab.pointer_up()
   wait(100ms)
+}
+
+// For a window of any size. Its places are pixels of the picture.
+pub fn drag_pixels(tab: BrowserTab, from: (F64, F64), to: (F64, F64)) {
+  tab.point_at(css("canvas"), from.0, from.1)
+  tab.pointer_down()
+  tab.point_at(css("canvas"), to.0, to.1)
+  tab.pointer_up()
+  wait(100ms)
+}
+
+// A laptop's window, with three wide coats low on the tile, which drip and grow crystals.
+pub fn open_with_three_coats() -> BrowserTab {
+  tab = open_studio(width: 1080, height: 675)
+  tab.type("Brush size", "48")
+  for jar in ["Deep Cobalt", "Zinc Frost", "Honey Clear"] {
+    tab.click(jar)
+    drag_pixels(tab, (60.0, 420.0), (660.0, 420.0))
+  }
+
+  tab.click("Slow cool")
+  tab
 }
 
 // Holds a key for long enough that it repeats.

@@ -1,0 +1,20 @@
+// The weights, as the page shows them.
+import test_tabs { wait }
+import ./helpers { open_with_three_coats, weights }
+
+with test_tabs
+
+fn is_about(grams: F64, expected: F64) -> Bool { (grams - expected).abs() < 0.45 }
+
+test "a slow cooling's crystals are all weighed, on the tile and in the puddle" {
+  set_time_limit(60m)
+  tab = open_with_three_coats()
+  expect weights(tab) == [60.4, 0, 0, 60.4]
+  tab.click("Fire")
+  wait(46s)
+
+  fired = weights(tab)
+  expect is_about(fired[1], 2.4)
+  expect is_about(fired[0], 19.6) and is_about(fired[2], 40.8) and fired[3] == 60.4
+  expect (fired[0] + fired[2] - fired[3]).abs() < 0.01
+}
