@@ -11,7 +11,9 @@ import ./tile { Tile }
 // One coat over the whole tile weighs about 45 grams.
 const units_per_tenth_gram = 2_000_000
 
-data Row { glaze: i32 = 0, crystal: i32 = 0 }
+type Units = i32 where it >= 0
+
+data Row { glaze: Units = 0, crystal: Units = 0 }
 
 // An assay that's still on the GPU.
 pub type Pending { rows: gpu.Buffer<Row>, sample: gpu.Buffer<Cell> }
@@ -52,9 +54,19 @@ fn add_up(weighed: [Row]) -> Weights {
   claim result.on_tile + result.crystal + result.dripped == result.total
   claim result.total == weighed.sum(row => Int(row.glaze) + row.crystal) / units_per_tenth_gram
 
+  // Each figure is all that its name says, wherever that lies and whether or not it's crystal.
+  claim is_near(result.on_tile, weighed[..tile_foot].sum(row => Int(row.glaze) + row.crystal))
+  claim is_near(result.dripped, weighed[tile_foot..].sum(row => Int(row.glaze) + row.crystal))
+  claim is_near(result.crystal, weighed.sum(row => Int(row.crystal)))
+  claim 0 <= result.crystal <= result.total
+
   all = weighed.sum(row => Int(row.glaze) + row.crystal)
   dripped = weighed[tile_foot..].sum(row => Int(row.glaze) + row.crystal) / units_per_tenth_gram
   crystal = weighed[..tile_foot].sum(row => Int(row.crystal)) / units_per_tenth_gram
   total = all / units_per_tenth_gram
   Weights { on_tile: total - dripped - crystal, crystal, dripped, total }
+}
+
+spec fn is_near(tenths: Int, units: Int) -> Bool {
+  -units_per_tenth_gram < tenths * units_per_tenth_gram - units < units_per_tenth_gram
 }
