@@ -19,8 +19,6 @@ The spec doesn't settle these. Each says what the page does today, and then what
   mid-firing, along with what was brushed on while it was hot. Those could each be kept as a step.
 - **How should a finger read the tile?** A touch always brushes, so it adds to what it reads. There
   could be a tool that only looks.
-- **Where do crystals in the drips and the puddle belong?** They're weighed as *Dripped*, so *In
-  crystals* can be a third of all that there are. Counting them there would make *Dripped* go down.
 
 ## What you can do
 
@@ -32,6 +30,8 @@ The spec doesn't settle these. Each says what the page does today, and then what
   grows crystals, a rise and fall there leaves a ring, and more heat dissolves them. *Yours* brings
   back the curve that you drew last.
 - **Look closer.** Point at the glaze to read its mixture. The weights show where it has all gone.
+  *On the tile* and *Dripped* each count their own crystals, and the line below them says how much
+  of the whole is crystal.
 - **Undo** (Ctrl+Z) takes back a stroke, a new tile or a whole firing, up to eight times. So you can
   try the same coats on another curve. A firing includes what was brushed on while it lasted. If you
   take a new tile in mid-firing, Undo gives back the old one as it was before that firing. Undo in
@@ -68,8 +68,9 @@ the same code that runs on the GPU, for every tick and at the temperature that t
   coat, so however long it lingers, it leaves at most 2.4 coats' worth of the recipe in a cell.
 - **Every firing ends cold,** even if its curve is redrawn or it's lit again along the way.
 
-It's also proved that a percentage is rounded to the nearest point, and that the three weights add
-up to the fourth.
+It's also proved that a percentage is rounded to the nearest point, that *On the tile* and *Dripped*
+add up exactly to *In all*, and that the crystals never weigh more than that. Each figure is within
+a tenth of a gram of its rows' sum. Weighing a row is only tested.
 
 The proofs stop at the floats and at the page. They don't say what the physics asks for, how thick a
 coat the brush asks for, or that the page passes on each drag and each tick. So physics that asked

@@ -70,9 +70,14 @@ circle.keys { fill: none; stroke: #fff; stroke-width: 1.5; }
 .bar span { background: var(--role); box-shadow: inset -1px 0 var(--background); }
 .parts, .roles { display: flex; flex-wrap: wrap; gap: 0 9px; margin: 0; padding: 0; list-style: none; font-size: 11.5px; line-height: 1.35; }
 .parts li, .roles li { margin: 0; color: var(--role); }
-.weights { display: grid; grid-template-columns: repeat(4, 1fr); margin: 0; padding-top: 5px; border-top: 1px solid var(--border); }
+.weights { display: grid; grid-template-columns: repeat(3, 1fr); margin: 0; padding-top: 5px; border-top: 1px solid var(--border); }
 .weights dt { font-size: 11px; font-weight: 400; color: var(--muted-foreground); }
 .weights dd { margin: 0; font-variant-numeric: tabular-nums; }
+.weights div + div dd::before { content: "+"; position: absolute; translate: -30px; color: var(--muted-foreground); }
+.weights div:last-child dd::before { content: "="; }
+.weights div { position: relative; }
+.crystals { margin: 0; font-size: 13px; color: var(--muted-foreground); }
+.crystals strong { font-weight: 400; font-variant-numeric: tabular-nums; color: var(--foreground); }
 
 @media (max-width: 760px) {
   main { grid-template: min(116vw, 62dvh) minmax(0, 1fr) / minmax(0, 1fr); }

@@ -18,9 +18,9 @@ data Row { glaze: Units = 0, crystal: Units = 0 }
 // An assay that's still on the GPU.
 pub type Pending { rows: gpu.Buffer<Row>, sample: gpu.Buffer<Cell> }
 
-// These are in tenths of a gram. `dripped` is all that has left the tile, and `crystal` is what has
-// crystallized on it.
-pub data Weights { on_tile: Int = 0, crystal: Int = 0, dripped: Int = 0, total: Int = 0 }
+// These are in tenths of a gram. `on_tile` and `dripped` each count their own crystals, and
+// `crystal` is the part of the total that has crystallized, in either place.
+pub data Weights { on_tile: Int = 0, dripped: Int = 0, total: Int = 0, crystal: Int = 0 }
 
 pub data Assay { weights: Weights, sample: Cell }
 
@@ -49,9 +49,9 @@ pub fn Pending.read(self) -> Assay {
   Assay { weights: add_up(weighed), sample: sample[0] }
 }
 
-// The parts are rounded so that they always add up to the total.
+// The two parts are rounded so that they always add up to the total.
 fn add_up(weighed: [Row]) -> Weights {
-  claim result.on_tile + result.crystal + result.dripped == result.total
+  claim result.on_tile + result.dripped == result.total
   claim result.total == weighed.sum(row => Int(row.glaze) + row.crystal) / units_per_tenth_gram
 
   // Each figure is all that its name says, wherever that lies and whether or not it's crystal.
@@ -62,9 +62,9 @@ fn add_up(weighed: [Row]) -> Weights {
 
   all = weighed.sum(row => Int(row.glaze) + row.crystal)
   dripped = weighed[tile_foot..].sum(row => Int(row.glaze) + row.crystal) / units_per_tenth_gram
-  crystal = weighed[..tile_foot].sum(row => Int(row.crystal)) / units_per_tenth_gram
+  crystal = weighed.sum(row => Int(row.crystal)) / units_per_tenth_gram
   total = all / units_per_tenth_gram
-  Weights { on_tile: total - dripped - crystal, crystal, dripped, total }
+  Weights { on_tile: total - dripped, dripped, total, crystal }
 }
 
 spec fn is_near(tenths: Int, units: Int) -> Bool {

@@ -12,7 +12,7 @@ fn units_in(cell: Cell) -> Int { cell.glaze.sum(part => Int(part)) + cell.crysta
 test "the weights agree with the cells, as glaze drips and crystallizes" {
   set_time_limit(20m)
   var tile = Tile(), bristles = Brush()
-  for stroke, glaze in [Glaze.cobalt, :frost, :cobalt, :frost] {
+  for stroke, glaze in [Glaze.cobalt, :frost, :clear, :frost] {
     (from, to) = (vec2(4, 180), vec2(236, 180))
     tile.paint(edit bristles, Dab { glaze, stroke: i32(stroke), from, to, radius: 48 })
   }
@@ -20,11 +20,11 @@ test "the weights agree with the cells, as glaze drips and crystallizes" {
   brushed = tenths(tile.ledger.cells.items(), units_in)
   expect weights_of(tile) == Weights { on_tile: brushed, total: brushed }
 
-  for _ in 0..200 { tile.fire(1280) }
-  for _ in 0..600 { tile.fire(1070) }
-  (face, below) = (tile.ledger.cells.items()[..214 * 240], tile.ledger.cells.items()[214 * 240..])
-  (crystal, dripped) = (tenths(face, it => it.crystal * 3), tenths(below, units_in))
-  expect crystal > 0 and dripped > crystal
+  for _ in 0..400 { tile.fire(1280) }
+  for _ in 0..1000 { tile.fire(1070) }
+  (cells, foot) = (tile.ledger.cells.items(), 214 * 240)
+  (crystal, dripped) = (tenths(cells, it => it.crystal * 3), tenths(cells[foot..], units_in))
+  expect crystal > tenths(cells[..foot], it => it.crystal * 3) > 0 and dripped > crystal
   expect weights_of(tile)
-    == Weights { on_tile: brushed - crystal - dripped, crystal, dripped, total: brushed }
+    == Weights { on_tile: brushed - dripped, dripped, total: brushed, crystal }
 }

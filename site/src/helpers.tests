@@ -108,7 +108,10 @@ pub fn fire_fast(tab: BrowserTab) {
 // In grams: on the tile, in crystals, dripped, and in all.
 pub fn weights(tab: BrowserTab) -> List<F64> {
   wait(300ms)
-  tab.texts(css(".weights dd")).map(text => text.cut(' ').0.to_float() else panic("not a weight"))
+  [on_tile, dripped, all] = tab.texts(css(".weights dd")) else panic("not three weights")
+  [on_tile, tab.texts(css(".crystals strong"))[0], dripped, all].map(
+    text => text.cut(' ').0.to_float() else panic("not a weight")
+  )
 }
 
 pub fn cool(tab: BrowserTab) {

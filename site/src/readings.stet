@@ -20,15 +20,19 @@ pub view Readings() {
     </div>
     <dl class="weights">
       <Weight label="On the tile" tenths={weights.on_tile}/>
-      <Weight label="In crystals" tenths={weights.crystal}/>
       <Weight label="Dripped" tenths={weights.dripped}/>
       <Weight label="In all" tenths={weights.total}/>
     </dl>
+    <p class="crystals">
+      "Of all that, " <strong>{grams(weights.crystal)}</strong> " is in crystals."
+    </p>
   </section>
 }
 
+fn grams(tenths: Int) -> Text { "{tenths / 10}.{tenths % 10} g" }
+
 view Weight(label: Str, tenths: Int) {
-  <div><dt>{label}</dt><dd>"{tenths / 10}.{tenths % 10} g"</dd></div>
+  <div><dt>{label}</dt><dd>{grams(tenths)}</dd></div>
 }
 
 view Sample(cell: Cell) {

@@ -1,5 +1,5 @@
 // The weights, as the page shows them.
-import test_tabs { wait }
+import test_tabs { css, wait }
 import ./helpers { open_with_three_coats, weights }
 
 with test_tabs
@@ -17,4 +17,8 @@ test "a slow cooling's crystals are all weighed, on the tile and in the puddle" 
   expect is_about(fired[1], 2.4)
   expect is_about(fired[0], 19.6) and is_about(fired[2], 40.8) and fired[3] == 60.4
   expect (fired[0] + fired[2] - fired[3]).abs() < 0.01
+
+  // The crystals are told as a part of the whole, and aren't in the row that adds up.
+  expect tab.texts(css(".weights dt")) == ["On the tile", "Dripped", "In all"]
+  expect tab.texts(css(".crystals")) == ["Of all that, {fired[1].to_fixed(1)} g is in crystals."]
 }
