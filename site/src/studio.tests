@@ -1,7 +1,8 @@
 // Undo, as a person uses it. Each tile here has a different weight, which tells them apart.
 import test_tabs { BrowserTab, css, wait }
 import ./helpers {
-  color_at, cool, drag, draw_curve, fire_fast, hold_key, look, open_studio, point_at, weights,
+  color_at, cool, drag, drag_pixels, draw_curve, fire_fast, hold_key, look, open_studio, point_at,
+  weights,
 }
 
 with test_tabs
@@ -55,6 +56,22 @@ test "after a new tile in mid-firing, Undo gives back the old one as it was befo
   expect weight_after_undo(tab) == glazed and colors(tab) == powder
   expect tab.is_visible("Fire") and not tab.is_visible(css(".pyrometer"))
   expect weight_after_undo(tab) == 0
+}
+
+test "a coat that's brushed on while the kiln is hot isn't lost to a new tile" {
+  set_time_limit(20m)
+  tab = open_studio(width: 1080, height: 675)
+  drag_pixels(tab, (180.0, 130.0), (540.0, 130.0))
+  expect weight(tab) == 8.3
+  tab.click("Fire")
+  wait(1s)
+  tab.click("Oat Milk")
+  drag_pixels(tab, (180.0, 300.0), (540.0, 300.0))
+  expect weight(tab) == 16.3
+
+  tab.click("Ribs")
+  expect weight_after_undo(tab) == 16.3
+  expect weight_after_undo(tab) == 8.3
 }
 
 test "a finished firing is one step, with all that was brushed on while it lasted" {
