@@ -74,6 +74,30 @@ test "a coat that's brushed on while the kiln is hot isn't lost to a new tile" {
   expect weight_after_undo(tab) == 8.3
 }
 
+type Stage = cold | firing | cooling
+
+test "a tile can be had back with all of its coats, however and whenever it's taken out" {
+  set_time_limit(20m)
+  (way, stage) = (each("Plain", "Show me"), each(Stage.cold, :firing, :cooling))
+  tab = open_studio()
+  drag(tab, (40, 60), (200, 60))
+  first = weight(tab)
+  if stage != :cold {
+    tab.click("Fire")
+    wait(1500ms)
+  }
+
+  drag(tab, (40, 120), (200, 120))
+  both = weight(tab)
+  if stage == :cooling { tab.click("Switch off") }
+  expect both > first and tab.is_visible("Fire") == (stage == :cold)
+
+  tab.click(way)
+  wait(300ms)
+  expect weight_after_undo(tab) == both and tab.is_visible("Fire")
+  expect weight_after_undo(tab) == first
+}
+
 test "a finished firing is one step, with all that was brushed on while it lasted" {
   set_time_limit(20m)
   tab = open_studio()
