@@ -15,8 +15,7 @@ The spec doesn't settle these. Each says what the page does today, and then what
 
 - **Should a tile be saved?** It's lost without warning on a reload, or if the browser takes its GPU
   away, as it may after a sleep. The page could keep a copy of about 6 MB, or ask before it's closed.
-- **Should there be a Redo?** Undoing a firing loses it for good. So does a new tile or *Show me* in
-  mid-firing, along with what was brushed on while it was hot. Those could each be kept as a step.
+- **Should there be a Redo?** Undoing a firing loses it for good.
 - **How should a finger read the tile?** A touch always brushes, so it adds to what it reads. There
   could be a tool that only looks.
 
@@ -33,8 +32,9 @@ The spec doesn't settle these. Each says what the page does today, and then what
   *On the tile* and *Dripped* each count their own crystals, and the line below them says how much
   of the whole is crystal.
 - **Undo** (Ctrl+Z) takes back a stroke, a new tile or a whole firing, up to eight times. So you can
-  try the same coats on another curve. A firing includes what was brushed on while it lasted. If you
-  take a new tile in mid-firing, Undo gives back the old one as it was before that firing. Undo in
+  try the same coats on another curve. A firing includes what was brushed on while it lasted. A tile
+  that's taken out in mid-firing, by a new tile or *Show me*, is kept as it stood. It comes back
+  cold and still, as if quenched, and one more Undo gives it as it was before the firing. Undo in
   mid-stroke ends the stroke. A drag that stays clear of the tile isn't a step, and a held key
   acts once.
 - **Use the keys.** Tab to the picture or the graph. The arrows move the brush or the pen, and holding

@@ -10,6 +10,7 @@ import ./tile { Tile }
 // Each version takes about 12 MB of the GPU's memory.
 const versions_kept = 8
 
+// Replacing the tile is always a step, so the old one is kept as it stood, even in mid-firing.
 pub type Job = paint(Dab) | replace_tile(Carving, seed: u32) | remember | undo
 
 pub type Bench { pub readonly tile: Tile, brush: Brush, history: History<Tile> }
@@ -21,7 +22,9 @@ pub fn Bench.new() -> Bench {
 pub fn Bench.carry_out(edit self, job: Job) {
   match job {
     :paint(dab) => @tile.paint(edit @brush, dab)
-    :replace_tile(carving, seed) => @tile = Tile(carving: carving, seed: seed)
+    :replace_tile(carving, seed) => {
+      @history.record(replace(edit @tile, Tile(carving: carving, seed: seed)))
+    }
     :remember => @history.record(@tile)
     :undo => @history.undo(edit @tile)
   }

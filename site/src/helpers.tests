@@ -114,6 +114,12 @@ pub fn weights(tab: BrowserTab) -> List<F64> {
   )
 }
 
+// What's said of the spot that's being read, and then its ingredients.
+pub fn reading(tab: BrowserTab) -> Text {
+  wait(300ms)
+  tab.texts(css(".sample p, .parts li")).join(" ")
+}
+
 pub fn cool(tab: BrowserTab) {
   tab.click("Switch off")
   wait(2500ms)

@@ -65,6 +65,24 @@ test "a tile that a person took over from the potter is theirs in the next show"
   expect earlier_tiles(tab).first() == own
 }
 
+test "a tile that was in the kiln is two Undos away, however long the show lasts" {
+  set_time_limit(30m)
+  tab = open_studio()
+  drag(tab, (40, 60), (200, 60))
+  first = weights(tab)[3]
+  tab.click("Fire")
+  wait(1s)
+  drag(tab, (40, 120), (200, 120))
+  both = weights(tab)[3]
+  for _ in 0..9 {
+    tab.click("Show me")
+    wait(200ms)
+  }
+
+  expect becomes_true(20s, () => tab.is_visible("Switch off"))
+  expect earlier_tiles(tab)[1..4] == [both, first, 0]
+}
+
 test "a person's curve can be had back after a show" {
   set_time_limit(20m)
   tab = open_studio()

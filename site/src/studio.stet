@@ -47,13 +47,11 @@ pub fn show_on(canvas: HTMLCanvasElement) { @screen = canvas }
 // ## The tile
 
 pub fn take_tile(carving: Carving) {
-  remember()
   (@kiln, @is_brushing) = (Kiln(), false)
   @jobs.push(:replace_tile(carving, u32(Random.below(1_000_000))))
 }
 
-// Makes a step for Undo. A firing is one step, however much is brushed on while it lasts. So
-// undoing it always gives back a cold tile.
+// Makes a step for Undo. A firing is one step, however much is brushed on while it lasts.
 fn remember() {
   if @is_cold { @jobs.push(:remember) }
 }

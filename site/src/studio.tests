@@ -2,7 +2,7 @@
 import test_tabs { BrowserTab, css, wait }
 import ./helpers {
   color_at, cool, drag, drag_pixels, draw_curve, fire_fast, hold_key, look, open_studio, point_at,
-  weights,
+  reading, weights,
 }
 
 with test_tabs
@@ -37,7 +37,7 @@ test "Undo takes back the last eight steps, one at a time, and no more" {
   expect weight(tab) == earlier[2]
 }
 
-test "after a new tile in mid-firing, Undo gives back the old one as it was before the firing" {
+test "after a new tile in mid-firing, Undo gives back the old one quenched, and then unfired" {
   set_time_limit(30m)
   tab = open_studio()
   tab.click("Ripples")
@@ -46,13 +46,34 @@ test "after a new tile in mid-firing, Undo gives back the old one as it was befo
   fire_fast(tab)
   wait(2s)
   drag(tab, (40, 120), (200, 120))
-  expect weight(tab) > glazed and colors(tab) != powder
+  both = weight(tab)
+  point_at(tab, 120, 60)
+  expect both > glazed and reading(tab).starts_with("Molten") and colors(tab) != powder
 
   tab.click("Ribs")
   expect weight(tab) == 0 and tab.is_visible("Fire")
   drag(tab, (40, 60), (100, 60))
   expect weight(tab) > 0
   expect weight_after_undo(tab) == 0
+
+  // The first coat is glass now, but it's cold and still.
+  expect weight_after_undo(tab) == both and tab.is_visible("Fire")
+  quenched = colors(tab)
+  expect quenched[3].g + 50 < powder[3].g
+  wait(2s)
+  point_at(tab, 120, 60)
+  expect reading(tab).starts_with("Solid") and colors(tab) == quenched
+
+  // It can be brushed and fired again, and each is a step.
+  drag(tab, (40, 180), (200, 180))
+  all = weight(tab)
+  tab.click("Fire")
+  wait(2s)
+  point_at(tab, 120, 60)
+  expect all > both and reading(tab).starts_with("Molten")
+  expect weight_after_undo(tab) == all
+  expect weight_after_undo(tab) == both and colors(tab) == quenched
+
   expect weight_after_undo(tab) == glazed and colors(tab) == powder
   expect tab.is_visible("Fire") and not tab.is_visible(css(".pyrometer"))
   expect weight_after_undo(tab) == 0
