@@ -15,7 +15,6 @@ The spec doesn't settle these. Each says what the page does today, and then what
 
 - **Should a tile be saved?** It's lost without warning on a reload, or if the browser takes its GPU
   away, as it may after a sleep. The page could keep a copy of about 6 MB, or ask before it's closed.
-- **Should there be a Redo?** Undoing a firing loses it for good.
 - **How should a finger read the tile?** A touch always brushes, so it adds to what it reads. There
   could be a tool that only looks.
 
@@ -37,6 +36,10 @@ The spec doesn't settle these. Each says what the page does today, and then what
   cold and still, as if quenched, and one more Undo gives it as it was before the firing. Undo in
   mid-stroke ends the stroke. A drag that stays clear of the tile isn't a step, and a held key
   acts once.
+- **Redo** (Ctrl+Shift+Z) brings back what Undo took, latest first, so you can flip between a tile
+  before and after its firing. A firing isn't run again, and one that was undone midway comes back
+  quenched. A stroke that gets to the tile, a new tile, a firing or a show ends what it could bring
+  back. It never offers a design that the potter cleared away.
 - **Use the keys.** Tab to the picture or the graph. The arrows move the brush or the pen, and holding
   Space presses it down. The readings follow the brush.
 

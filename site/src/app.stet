@@ -9,11 +9,12 @@ import ./stage { Stage }
 import ./studio
 import ./tiles { Tiles }
 
-type Shortcut = fire | undo
+type Shortcut = fire | undo | redo
 
 const commands: List<Command<Shortcut>> = [
   Command { id: :fire, label: "Fire", keys: "f" },
   Command { id: :undo, label: "Undo", keys: "mod+z" },
+  Command { id: :redo, label: "Redo", keys: "mod+shift+z" },
 ]
 
 view Page() {
@@ -29,6 +30,7 @@ view Page() {
     match shortcut {
       :fire => studio.fire()
       :undo => studio.undo()
+      :redo => studio.redo()
     }
   }
 

@@ -56,5 +56,12 @@ pub view Actions() {
     >
       <Icon name={icons.undo_2}/>"Undo"
     </button>
+    <button
+      data-tip="Bring back what Undo took"
+      disabled={not studio.can_redo}
+      on.click={studio.redo()}
+    >
+      <Icon name={icons.redo_2}/>"Redo"
+    </button>
   </div>
 }

@@ -120,6 +120,23 @@ pub fn reading(tab: BrowserTab) -> Text {
   tab.texts(css(".sample p, .parts li")).join(" ")
 }
 
+pub data Appearance { readings: List<Text>, colors: List<TestColor> }
+
+// The readings and the picture in a laptop's window, from the middle of the tile down to the shelf.
+pub fn appearance(tab: BrowserTab) -> Appearance {
+  readings = List.filled_by(6, n => {
+    tab.point_at(css("canvas"), 368.0, 400.0 + F64(n) * 38.0)
+    reading(tab)
+  })
+
+  look(tab)
+  colors = List.filled_by(120, n => {
+    tab.color_at(css("canvas"), 150.0 + F64(n) * 3.5, 340.0 + F64(n % 10) * 28.0)
+  })
+
+  Appearance { readings, colors }
+}
+
 pub fn cool(tab: BrowserTab) {
   tab.click("Switch off")
   wait(2500ms)

@@ -12,7 +12,8 @@ var is_working = true
 var turn: Size = 0
 
 // The potter takes back these steps before the next design, so that a long show doesn't push a
-// person's tile out of Undo's reach. Once a person takes over, the steps are theirs.
+// person's tile out of Undo's reach. The next tile is taken at once, so Redo never offers them.
+// Once a person takes over, the steps are theirs.
 var own_steps = 0
 
 pub live design: Design? = if @is_working { Design.all[@turn % Design.all.size] } else { none }

@@ -83,6 +83,35 @@ test "a tile that was in the kiln is two Undos away, however long the show lasts
   expect earlier_tiles(tab)[1..4] == [both, first, 0]
 }
 
+test "a show ends what Redo could bring back, and Redo never offers a design that was cleared away" {
+  set_time_limit(20m)
+  tab = open_studio()
+  drag(tab, (40, 60), (200, 60))
+  own = weights(tab)[3]
+  drag(tab, (40, 120), (200, 120))
+  tab.click("Undo")
+  expect weights(tab)[3] == own and tab.is_enabled("Redo")
+  tab.click("Show me")
+  wait(100ms)
+  always(
+    () => tab.is_disabled("Redo"),
+    () => {
+      for _ in 0..3 {
+        tab.click("Show me")
+        wait(300ms)
+      }
+    },
+  )
+
+  // The design that a person takes over is theirs, and is all that comes back.
+  tab.press("control+shift+z")
+  last = weights(tab)[3]
+  tab.click("Undo")
+  expect weights(tab)[3] == own
+  tab.click("Redo")
+  expect weights(tab)[3] == last and tab.is_disabled("Redo")
+}
+
 test "a person's curve can be had back after a show" {
   set_time_limit(20m)
   tab = open_studio()

@@ -1,15 +1,17 @@
-// The weights, as the page shows them.
+// The weights of a whole firing, as the page shows them.
 import test_tabs { css, wait }
-import ./helpers { open_with_three_coats, weights }
+import ./helpers { appearance, open_with_three_coats, weights }
 
 with test_tabs
 
 fn is_about(grams: F64, expected: F64) -> Bool { (grams - expected).abs() < 0.45 }
 
-test "a slow cooling's crystals are all weighed, on the tile and in the puddle" {
+// This firing takes minutes in software, so it serves for Redo too.
+test "a slow cooling's crystals are all weighed, and Redo brings the whole firing back at once" {
   set_time_limit(60m)
   tab = open_with_three_coats()
   expect weights(tab) == [60.4, 0, 0, 60.4]
+  unfired = appearance(tab)
   tab.click("Fire")
   wait(46s)
 
@@ -21,4 +23,11 @@ test "a slow cooling's crystals are all weighed, on the tile and in the puddle" 
   // The crystals are told as a part of the whole, and aren't in the row that adds up.
   expect tab.texts(css(".weights dt")) == ["On the tile", "Dripped", "In all"]
   expect tab.texts(css(".crystals")) == ["Of all that, {fired[1].to_fixed(1)} g is in crystals."]
+
+  glass = appearance(tab)
+  tab.click("Undo")
+  expect weights(tab) == [60.4, 0, 0, 60.4] and appearance(tab) == unfired and unfired != glass
+  tab.click("Redo")
+  expect weights(tab) == fired and tab.is_visible("Fire") and tab.is_disabled("Redo")
+  expect appearance(tab) == glass
 }

@@ -22,6 +22,7 @@ pub var plan = Preset.slow_cool.curve()
 pub var own_curve: Curve? = none
 pub var kiln = Kiln()
 pub var can_undo = false
+pub var can_redo = false
 pub var weights = Weights {}
 pub var sample: Cell? = none
 
@@ -60,6 +61,10 @@ pub fn undo() {
   (@kiln, @is_brushing) = (Kiln(), false)
   @jobs.push(:undo)
 }
+
+// A firing, or a stroke that has got to the tile, is a step and leaves nothing to redo. So this
+// needn't stop either one, and a stray key mustn't.
+pub fn redo() { @jobs.push(:redo) }
 
 // ## The brush
 
@@ -119,7 +124,8 @@ task find_gpu {
     if is_found {
       await gpu.lost()
       take_readings.stop()
-      (@has_gpu, @kiln, @can_undo, @is_brushing) = (none, Kiln(), false, false)
+      (@has_gpu, @kiln, @is_brushing) = (none, Kiln(), false)
+      (@can_undo, @can_redo) = (false, false)
     }
 
     await sleep(2s)
@@ -143,7 +149,7 @@ task play {
   loop {
     now = await Window.next_frame()
     for job in replace(edit @jobs, []) { bench.carry_out(job) }
-    @can_undo = bench.can_undo()
+    (@can_undo, @can_redo) = (bench.can_undo(), bench.can_redo())
 
     // A hidden tab gets no frames, so the gap is limited.
     ticks_due += min(now - last_frame, 100.0) / 1000.0 * ticks_per_second

@@ -93,6 +93,12 @@ test "a coat that's brushed on while the kiln is hot isn't lost to a new tile" {
   tab.click("Ribs")
   expect weight_after_undo(tab) == 16.3
   expect weight_after_undo(tab) == 8.3
+  for grams in [16.3, 0] {
+    tab.click("Redo")
+    expect weight(tab) == grams and tab.is_visible("Fire")
+  }
+
+  expect tab.is_disabled("Redo")
 }
 
 type Stage = cold | firing | cooling
