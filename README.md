@@ -15,8 +15,6 @@ The spec doesn't settle these. Each says what the page does today, and then what
 
 - **Should a tile be saved?** It's lost without warning on a reload, or if the browser takes its GPU
   away, as it may after a sleep. The page could keep a copy of about 6 MB, or ask before it's closed.
-- **How should a finger read the tile?** A touch always brushes, so it adds to what it reads. There
-  could be a tool that only looks.
 
 ## What you can do
 
@@ -27,9 +25,12 @@ The spec doesn't settle these. Each says what the page does today, and then what
 - **Fire** (F). Drag on the graph to draw the curve, before or during a firing. Time in the blue band
   grows crystals, a rise and fall there leaves a ring, and more heat dissolves them. *Yours* brings
   back the curve that you drew last.
-- **Look closer.** Point at the glaze to read its mixture. The weights show where it has all gone.
+- **Read.** Point at the glaze to read its mixture. The weights show where it has all gone.
   *On the tile* and *Dripped* each count their own crystals, and the line below them says how much
   of the whole is crystal.
+- **Look** puts the brush down, so a finger can read the tile without adding to it. A small mark
+  shows the spot that's being read, and stays when the finger lifts or the pointer leaves. Choosing
+  it in mid-stroke ends the stroke. A jar or *Show me* goes back to the brush.
 - **Undo** (Ctrl+Z) takes back a stroke, a new tile or a whole firing, up to eight times. So you can
   try the same coats on another curve. A firing includes what was brushed on while it lasted. A tile
   that's taken out in mid-firing, by a new tile or *Show me*, is kept as it stood. It comes back

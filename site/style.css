@@ -20,6 +20,8 @@ h2 { margin: 0; font: 600 11px var(--font-sans); letter-spacing: 0.09em; text-tr
 .tiles { --gap: 4px; flex-wrap: nowrap; }
 .tiles button { flex: auto; padding-inline: 4px; }
 
+.look { margin-block: -6px -4px; min-height: 24px; height: 24px; }
+.look[aria-pressed="true"] { background: var(--muted); color: var(--primary-text); box-shadow: inset 0 0 0 1px var(--primary); }
 .jars { display: grid; grid-template-columns: repeat(4, 1fr); gap: 2px; margin-inline: -6px; }
 .jar { display: grid; justify-items: center; gap: 1px; padding: 6px 0 4px; border-radius: 8px; font-size: 12px; line-height: 1.25; white-space: nowrap; }
 .jar:hover { background: var(--muted); }

@@ -1,10 +1,21 @@
-// The controls for choosing a glaze and a brush.
+// The controls for choosing a glaze and a brush, or the tool that only looks.
+import icons { Icon }
 import ./glazes { Glaze }
 import ./studio
 
 pub view Jars() {
   <section aria-label="Glazes">
-    <h2>"Brush on glaze"</h2>
+    <header>
+      <h2>"Brush on glaze"</h2>
+      <button
+        class="small look"
+        data-tip="Read the glaze without brushing it"
+        aria-pressed={studio.is_looking}
+        on.click={studio.start_looking()}
+      >
+        <Icon name={icons.eye}/>"Look"
+      </button>
+    </header>
     <div class="jars">
       for glaze in Glaze.all { <Jar glaze={glaze}/> }
     </div>
@@ -34,7 +45,7 @@ view Jar(glaze: Glaze) {
   <button
     class="plain jar"
     aria-label={glaze.label}
-    aria-pressed={is_chosen}
+    aria-pressed={is_chosen and not studio.is_looking}
     on.click={studio.choose_glaze(glaze)}
   >
     <span class="swatch" style.background-color={glaze.swatch}></span>

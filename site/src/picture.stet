@@ -10,8 +10,10 @@ import ./maps { Maps }
 import ./room
 import ./tile { Tile }
 
-// The outline of the brush.
-pub data Cursor { at: Vec2, radius: F32 }
+// The outline of the brush, or in its place a mark on the spot that's being read.
+pub data Cursor { at: Vec2, radius: F32, is_mark: Bool = false }
+
+const mark_radius: F32 = 3.5
 
 pub fn draw(
   canvas: HTMLCanvasElement,
@@ -63,9 +65,16 @@ fn film_curve(amount: F32) -> F32 { tanh(amount * 1.2) }
 // A pale line with a dark edge, so that it shows on any glaze.
 fn add_ring(behind: Rgb, at: Vec2, ring: Cursor, light: Light) -> Rgb {
   if ring.radius == 0 { return behind }
+  if ring.is_mark { return add_mark(behind, (at - ring.at).length(), light) }
   distance = abs((at - ring.at).length() - ring.radius) / light.pixel
   (behind * (1 - smoothstep(3, 1, distance) * 0.35)).mix(
     white,
     smoothstep(1.4, 0.3, distance) * 0.6,
   )
+}
+
+// A dot in a small circle. It's measured in cells, so a phone's fine pixels don't thin its lines.
+fn add_mark(behind: Rgb, from_spot: F32, light: Light) -> Rgb {
+  distance = min(from_spot - 0.7, abs(from_spot - mark_radius) - 0.4)
+  (behind * (1 - light.coverage(distance - 0.6) * 0.8)).mix(white, light.coverage(distance))
 }

@@ -23,7 +23,10 @@ pub fn stop() {
   (@is_working, @own_steps) = (false, 0)
 }
 
-pub fn show_another() { (@is_working, @turn) = (true, @turn + 1) }
+pub fn show_another() {
+  studio.stop_looking()
+  (@is_working, @turn) = (true, @turn + 1)
+}
 
 task work {
   run while studio.has_gpu == true and @design is some(current)

@@ -18,6 +18,7 @@ const keys_reach = vec2(layout.columns, 250)
 pub view Stage() {
   var holder: Holder? = none
   var at = layout.center_of(layout.columns / 2, layout.tile_foot / 2)
+  live purpose: Text = if studio.is_looking { "read its glaze" } else { "brush on a coat of glaze" }
 
   fn press(hand: Holder, place: Vec2) {
     if @holder is not none { return }
@@ -57,7 +58,7 @@ pub view Stage() {
   <div
     class="kiln"
     role="application"
-    aria-label="Brush"
+    aria-label={if studio.is_looking { "Mark" } else { "Brush" }}
     aria-describedby="brush-keys"
     tabindex="0"
     on.keydown={steer(event)}
@@ -67,7 +68,7 @@ pub view Stage() {
     <canvas
       role="img"
       tabindex="-1"
-      aria-label="An upright tile on a kiln shelf. Drag across it to brush on a coat of glaze."
+      aria-label="An upright tile on a kiln shelf. Drag across it to {@purpose}."
       on.mount={studio.show_on(element)}
       on.pointerdown={if event.button == 0 { press(:pointer(event.id), place_of(event)) }}
       on.pointermove={move(:pointer(event.id), place_of(event))}
@@ -76,7 +77,11 @@ pub view Stage() {
       on.pointerleave={studio.hover(none)}
     ></canvas>
     <p class="keys" id="brush-keys">
-      "The arrows move the brush, finely with Shift. Hold Space to brush."
+      if studio.is_looking {
+        "The arrows move the mark, finely with Shift."
+      } else {
+        "The arrows move the brush, finely with Shift. Hold Space to brush."
+      }
     </p>
     if not studio.is_cold { <p class="pyrometer">"{studio.kiln.temperature}°"</p> }
     <Caption/>
@@ -90,6 +95,8 @@ view Caption() {
     } else if potter.design is some(design) {
       <strong>"{design.title}. "</strong>
       "{design.lesson} Touch anything to take over."
+    } else if studio.is_looking {
+      "Touch the glaze to read it. Choose a jar to brush again."
     } else if studio.is_cold {
       "Brush one glaze over another, and then fire the tile."
     } else if studio.kiln.stage == :cooling {

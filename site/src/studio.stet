@@ -18,6 +18,7 @@ const ticks_per_second = 120.0
 pub var has_gpu: Bool? = none
 pub var glaze = Glaze.cobalt
 pub var brush_radius = 22
+pub var is_looking = false
 pub var plan = Preset.slow_cool.curve()
 pub var own_curve: Curve? = none
 pub var kiln = Kiln()
@@ -26,7 +27,7 @@ pub var can_redo = false
 pub var weights = Weights {}
 pub var sample: Cell? = none
 
-// Where the brush is, if it's anywhere in the picture.
+// Where the brush or the mark is, if it's anywhere in the picture.
 var pointer: Vec2? = none
 
 pub live is_cold = @kiln.stage == :idle
@@ -36,6 +37,9 @@ var stroke: i32 = 0
 
 // A stroke ends when its tile is taken away, or the rest of it would have no step for Undo.
 var is_brushing = false
+
+// Only a stroke leaves glaze, so looking never changes the tile.
+tested claim not (@is_looking and @is_brushing)
 
 // A person's stroke makes its step when it gets to the tile, so one that misses it makes none.
 var needs_step = false
@@ -68,14 +72,27 @@ pub fn redo() { @jobs.push(:redo) }
 
 // ## The brush
 
-pub fn choose_glaze(chosen: Glaze) { @glaze = chosen }
+pub fn choose_glaze(chosen: Glaze) {
+  @glaze = chosen
+  stop_looking()
+}
 
 pub fn choose_radius(radius: Int) { @brush_radius = radius }
 
-pub fn hover(at: Vec2?) { @pointer = at }
+pub fn start_looking() { (@is_looking, @is_brushing) = (true, false) }
+
+pub fn stop_looking() {
+  if @is_looking { (@is_looking, @pointer) = (false, none) }
+}
+
+// The mark stays when the pointer goes, or a finger would take the reading with it.
+pub fn hover(at: Vec2?) {
+  if at is not none or not @is_looking { @pointer = at }
+}
 
 // Begins a new stroke, whose coat goes on top of the last one's.
 pub fn load_brush(is_step: Bool = true) {
+  if @is_looking { return }
   (@stroke, @is_brushing, @needs_step) = (@stroke + 1, true, is_step)
 }
 
@@ -164,7 +181,7 @@ task play {
     }
 
     graphics.resize_to_display(canvas, most_pixels: 2_500_000)
-    cursor = @pointer.map(at => Cursor { at, radius: F32(@brush_radius) })
+    cursor = @pointer.map(at => Cursor { at, radius: F32(@brush_radius), is_mark: @is_looking })
     picture.draw(canvas, bench.tile, @kiln.temperature, cursor, now / 1000.0)
   }
 }
