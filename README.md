@@ -29,8 +29,9 @@ The spec doesn't settle these. Each says what the page does today, and then what
   *On the tile* and *Dripped* each count their own crystals, and the line below them says how much
   of the whole is crystal.
 - **Look** puts the brush down, so a finger can read the tile without adding to it. A small mark
-  shows the spot that's being read, and stays when the finger lifts or the pointer leaves. Choosing
-  it in mid-stroke ends the stroke. A jar or *Show me* goes back to the brush.
+  shows the spot that's being read, and stays when the finger lifts or the pointer leaves. The
+  reading stays in sight below *Fire*, clear of the picture. Choosing *Look* in mid-stroke ends the
+  stroke. A jar or *Show me* goes back to the brush.
 - **Undo** (Ctrl+Z) takes back a stroke, a new tile or a whole firing, up to eight times. So you can
   try the same coats on another curve. A firing includes what was brushed on while it lasted. A tile
   that's taken out in mid-firing, by a new tile or *Show me*, is kept as it stood. It comes back

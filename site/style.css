@@ -59,6 +59,12 @@ circle.keys { fill: none; stroke: #fff; stroke-width: 1.5; }
 /* Fire stays in reach when the controls have to scroll. */
 .actions { --gap: 8px; position: sticky; bottom: -10px; margin-block: -8px; padding-block: 6px; background: var(--background); }
 .actions button:first-child { flex: 1; }
+/* So does the reading, for someone who's looking. It's never laid over the picture. */
+.dock { display: contents; }
+.dock.looking { display: grid; gap: 6px; position: sticky; bottom: -10px; margin-block: -8px -6px; padding-block: 6px; background: var(--background); }
+.looking .actions { position: static; margin: 0; padding: 0; }
+.looking h2 { display: none; }
+aside:has(.looking) > section :is(button, input, .pad) { scroll-margin-bottom: 140px; }
 .segmented { display: flex; width: 100%; }
 .segmented button { flex: auto; padding-inline: 6px; }
 
@@ -84,5 +90,6 @@ circle.keys { fill: none; stroke: #fff; stroke-width: 1.5; }
 @media (max-width: 760px) {
   main { grid-template: min(116vw, 62dvh) minmax(0, 1fr) / minmax(0, 1fr); }
   aside { border-left: 0; }
+  .look { height: 32px; margin-block: 0; }
   .caption { inset: auto 0 0; padding: 3px 8px; font-size: 11.5px; line-height: 1.25; background: #000a; }
 }

@@ -4,7 +4,7 @@ import widgets/tooltips { Tooltips }
 import ./firing { Actions, Firing }
 import ./jars { Jars }
 import ./potter
-import ./readings { Readings }
+import ./readings { Reading, Weights }
 import ./stage { Stage }
 import ./studio
 import ./tiles { Tiles }
@@ -53,8 +53,11 @@ view Page() {
       <Tiles/>
       <Jars/>
       <Firing/>
-      <Actions/>
-      <Readings/>
+      <div class="dock" class.looking={studio.is_looking}>
+        <Actions/>
+        <Reading/>
+      </div>
+      <Weights/>
     </aside>
     <Tooltips/>
   </main>

@@ -1,5 +1,6 @@
 // The tool that only looks.
-import test_tabs { BrowserTab, css, wait }
+import test_tabs { BoundingBox, BrowserTab, css, wait }
+import ./glazes { Glaze }
 import ./helpers {
   color_at, drag, drag_pixels, fire_fast, hold_key, look, open_studio, point_at, reading, weights,
 }
@@ -117,4 +118,61 @@ test "Show me goes back to the brush, and Look takes over from the potter in mid
   drag(tab, (40, 200), (200, 200))
   wait(2s)
   expect weight(tab) == left and chosen_tools(tab) == ["Look"]
+}
+
+fn is_within(box: BoundingBox, width: Int, height: Int) -> Bool {
+  0 <= box.x
+    and box.x + box.width <= F64(width)
+    and 0 <= box.y
+    and box.y + box.height <= F64(height)
+}
+
+// The picture, the buttons and each line of the reading are in the window, and clear of each other.
+fn expect_all_in_sight(tab: BrowserTab, width: Int, height: Int) {
+  boxes = tab.bounding_boxes(css("canvas, .actions, .sample p, .bar, .parts li"))
+  expect boxes.all(box => is_within(box, width, height))
+  for i, box in boxes { expect not boxes[..i].any(other => other.overlaps(box)) }
+}
+
+test "on a phone, a touch's mark and its whole reading stay on the screen with the tile" {
+  set_time_limit(20m)
+  tab = open_studio(width: 390, height: 800)
+  drag_pixels(tab, (80.0, 90.0), (310.0, 90.0))
+  tab.tap("Look")
+  look(tab)
+  expect tab.color_at(css("canvas"), 195.0, 90.0).r < 180
+
+  touch(tab, 195.0, 90.0)
+  wait(2s)
+  look(tab)
+  expect tab.color_at(css("canvas"), 195.0, 90.0).r > 200
+  expect reading(tab) == cobalt_reading
+  expect_all_in_sight(tab, 390, 800)
+  expect not tab.bounding_box("Look").overlaps(tab.bounding_box(css(".dock")))
+  expect not tab.overflows_horizontally(css("aside"))
+}
+
+test "the longest reading is in sight with the tile, however the controls are scrolled" {
+  set_time_limit(20m)
+  (width, height) = each((390, 800), (1080, 675))
+  tab = open_studio(width: width, height: height)
+  for glaze in Glaze.all {
+    tab.click(glaze.label)
+    touch(tab, 200.0, 200.0)
+  }
+
+  tab.click("Look")
+  touch(tab, 200.0, 200.0)
+  wait(300ms)
+  expect tab.count(css(".parts li")) == 11
+  for distance in [-2000.0, 150.0, 2000.0] {
+    tab.scroll_by(css("aside"), 0.0, distance)
+    wait(300ms)
+    expect_all_in_sight(tab, width, height)
+  }
+
+  // The weights are at the end, and the reading doesn't hide them.
+  last = tab.bounding_box(css(".crystals"))
+  expect is_within(last, width, height)
+  expect not tab.bounding_box(css(".weights")).overlaps(tab.bounding_box(css(".dock")))
 }

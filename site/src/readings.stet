@@ -3,10 +3,8 @@ import ./cell { Cell }
 import ./mixture { Ingredient, Role }
 import ./studio
 
-pub view Readings() {
-  weights = studio.weights
-
-  <section aria-label="Readings">
+pub view Reading() {
+  <section aria-label="Reading">
     <h2>"Under the pointer"</h2>
     <div class="sample">
       if studio.sample is some(cell) and mixture.bulk(cell.glaze) > 0 {
@@ -18,6 +16,13 @@ pub view Readings() {
         </ul>
       }
     </div>
+  </section>
+}
+
+pub view Weights() {
+  weights = studio.weights
+
+  <section aria-label="Weights">
     <dl class="weights">
       <Weight label="On the tile" tenths={weights.on_tile}/>
       <Weight label="Dripped" tenths={weights.dripped}/>
