@@ -9,13 +9,6 @@ carving, and drips on the shelf. Cool it slowly with Zinc Frost in the mix, and 
     stet prove   # proves the claims
     stet test    # runs the tests, which takes some minutes, since they fire whole tiles in software
 
-## Open questions
-
-The spec doesn't settle these. Each says what the page does today, and then what it could do.
-
-- **Should a tile be saved?** It's lost without warning on a reload, or if the browser takes its GPU
-  away, as it may after a sleep. The page could keep a copy of about 6 MB, or ask before it's closed.
-
 ## What you can do
 
 - **Watch.** A potter glazes and fires six designs in turn, until you touch something. *Show me*
@@ -44,6 +37,12 @@ The spec doesn't settle these. Each says what the page does today, and then what
   back. It never offers a design that the potter cleared away.
 - **Use the keys.** Tab to the picture or the graph. The arrows move the brush or the pen, and holding
   Space presses it down. The readings follow the brush.
+
+## Limits
+
+- **Nothing is saved.** A reload starts afresh, without warning. The tile and its steps are also lost
+  if the browser takes its GPU away, as it may after a sleep.
+- **A near miss of the tile may count as a step,** and so end what Redo could bring back.
 
 ## Its rules
 
@@ -74,8 +73,9 @@ the same code that runs on the GPU, for every tick and at the temperature that t
 - **Every firing ends cold,** even if its curve is redrawn or it's lit again along the way.
 
 It's also proved that a percentage is rounded to the nearest point, that *On the tile* and *Dripped*
-add up exactly to *In all*, and that the crystals never weigh more than that. Each figure is within
-a tenth of a gram of its rows' sum. Weighing a row is only tested.
+add up exactly to *In all*, and that the crystals never weigh more than that. The GPU weighs each
+row of cells, and each figure is within a tenth of a gram of what its rows come to. Weighing a row,
+and printing the figures, are only tested.
 
 The proofs stop at the floats and at the page. They don't say what the physics asks for, how thick a
 coat the brush asks for, or that the page passes on each drag and each tick. So physics that asked
@@ -93,6 +93,9 @@ The rest is **only tested**, including these rules.
   is too loose to promise it.
 - **Each stroke is one coat.** A slow or wobbly one is as thick as a straight one, and keeps its
   bristle marks. It's heavier only by its extra width.
+- **Undo and then Redo give back the same tile,** with every ingredient where it was. The prover
+  can't check extra/undo's history when it holds tiles, so tests compare them cell by cell.
+- **Looking never changes the tile,** and never makes a step.
 - **Only melting makes glass.** The brush dulls just the cells that it adds to.
 - **A crystal draws on its neighbors.** Most of it comes from the glaze that it covers, and the glaze
   beside it loses a little zinc too.
@@ -101,9 +104,10 @@ The rest is **only tested**, including these rules.
 
 So are the formula for a melting point, that overlaps run while single glazes don't, that runs
 dissolve what they cross, pooling, dripping, where and when crystals grow, and their rings, and also
-Undo, the weighing, the controls, the keys and the picture. The page's tests open it with a GPU and
-look for powder, glass, glowing coils, runs, streaks, pools, threads, puddles, crystals, crazing and
-highlights. Nothing checks the frame rate on a real GPU.
+what counts as a step, the controls, the keys, the picture, and that the reading is in sight while
+looking. The page's tests open it with a GPU and look for powder, glass, glowing coils, runs,
+streaks, pools, threads, puddles, crystals, crazing and highlights. Nothing checks the frame rate on
+a real GPU.
 
 The picture takes some liberties. A real kiln's glare would hide every color. The finest streaks and
 needles are drawn by noise, where the glaze has run or crystallized. Each row of the shelf is drawn
@@ -123,4 +127,5 @@ It's all in site/src.
 
 The page uses Stet's look, icons, tooltips, shortcuts and undo. It leaves out extra/zoomable and
 extra/gestures, since a drag here is a brush stroke and not a pan. The curves are buttons and not
-tabs, since they share one graph.
+tabs, since they share one graph. The reading isn't a popup from widgets/floating, since one beside
+the mark would hide part of the tile.
