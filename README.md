@@ -35,13 +35,28 @@ carving, and drips on the shelf. Cool it slowly with Zinc Frost in the mix, and 
   before and after its firing. A firing isn't run again, and one that was undone midway comes back
   quenched. A stroke that gets to the tile, a new tile, a firing or a show ends what it could bring
   back. It never offers a design that the potter cleared away.
+- **Keep** puts a copy of your tile on the rack, fired or not, whenever the kiln is cold. It isn't a
+  step, and doesn't end Redo. *Rack* shows the kept tiles, oldest first. *Remove* asks first, and
+  leaves your own tile alone.
+- **Read a label.** It gives the tile's weights, its carving, and each coat and firing in order. A
+  firing has the hottest that the kiln really got. It's "Own curve" if the graph showed anything but
+  one ready-made curve while the kiln was following it, and "cut short" if it was switched off, or
+  quenched before it was cold. Coats that were begun while it lasted come after it. The record
+  follows Undo and Redo, and goes on growing after the tile is taken down.
+- **Take down** gives you a copy of a kept tile, as one step, just like a new tile. If it has been
+  fired, the graph gets the last curve that the kiln followed for it, and *Yours* is left alone.
+- **Compare** stands a kept tile beside yours, cold and out of the brush's reach. Pointing or *Look*
+  reads either one, and the weights are always your own tile's. Pressing *Compare* again, removing
+  that tile or *Show me* ends it.
 - **Use the keys.** Tab to the picture or the graph. The arrows move the brush or the pen, and holding
   Space presses it down. The readings follow the brush.
 
 ## Limits
 
-- **Nothing is saved.** A reload starts afresh, without warning. The tile and its steps are also lost
-  if the browser takes its GPU away, as it may after a sleep.
+- **Only the rack is saved.** A reload loses the tile that you're working on and its steps, without
+  warning. So does a browser that takes its GPU away, as it may after a sleep.
+- **The rack holds twelve,** which all of a browser's tabs share. No number is used twice.
+- **A kept tile that's damaged can't be mended.** It's marked as unreadable, and can only be removed.
 - **A near miss of the tile may count as a step,** and so end what Redo could bring back.
 
 ## Its rules
