@@ -14,6 +14,7 @@ pub type Kiln {
   pub readonly stage: Stage = :idle,
   pub readonly tick: Tick = 0,
   pub readonly temperature: Heat = room_temperature,
+  pub readonly was_switched_off: Bool = false,
 }
   // The tile is never handed back while it's hot.
   claim if @stage == :idle { @temperature == room_temperature }
@@ -28,12 +29,12 @@ pub fn Kiln.light(edit self) {
     identical(self, old self)
   }
 
-  if @stage == :idle { (@stage, @tick) = (:firing, 0) }
+  if @stage == :idle { (@stage, @tick, @was_switched_off) = (:firing, 0, false) }
 }
 
 // Gives up the rest of the curve.
 pub fn Kiln.switch_off(edit self) {
-  if @stage == :firing { @stage = :cooling }
+  if @stage == :firing { (@stage, @was_switched_off) = (:cooling, true) }
 }
 
 pub fn Kiln.can_melt(self) -> Bool {

@@ -1,0 +1,64 @@
+// What has been done to a tile since it was carved, in order.
+import ./curve { Curve, Heat, Preset, room_temperature }
+import ./glazes { Glaze }
+import ./kiln { Kiln, Stage }
+
+// `curve` is the last one that the kiln followed, and `preset` is none unless it followed just that
+// one. A firing counts as cut short until it's over, so a tile that's quenched needn't be told.
+pub data Firing {
+  curve: Curve,
+  preset: Preset?,
+  peak: Heat = room_temperature,
+  is_cut_short: Bool = true,
+}
+
+pub type Entry = coats(Glaze, count: Int) | firing(Firing)
+
+pub type Record { pub readonly entries: List<Entry> = [] }
+
+pub fn Record.new() -> Record { Record {} }
+
+pub fn Record.add_coat(edit self, glaze: Glaze) {
+  if @entries.last() is some(:coats(last, count)) and last == glaze {
+    @entries[@entries.size - 1] = :coats(glaze, count + 1)
+  } else {
+    @entries.push(:coats(glaze, 1))
+  }
+}
+
+// A firing takes its place as the kiln is lit, so what's brushed on while it lasts comes after it.
+pub fn Record.add_firing(edit self, plan: Curve) {
+  preset = Preset.all.first_where(preset => preset.curve() == plan)
+  @entries.push(:firing(Firing { curve: plan, preset }))
+}
+
+// Notes a tick of the latest firing, which the kiln began in the stage `was`.
+pub fn Record.follow(edit self, was: Stage, kiln: Kiln, plan: Curve) {
+  if was == :idle { return }
+  latest = @latest_firing() else panic("the kiln was lit without a record")
+  if edit @entries[latest] is :firing(firing) { firing.follow(was, kiln, plan) }
+}
+
+fn Firing.follow(edit self, was: Stage, kiln: Kiln, plan: Curve) {
+  if was == :firing and plan != @curve { (@curve, @preset) = (plan, none) }
+  @peak = max(@peak, kiln.temperature)
+  @is_cut_short = kiln.stage != :idle or kiln.was_switched_off
+}
+
+fn Record.latest_firing(self) -> Int? { @entries.find_last_where(entry => entry is :firing(_)) }
+
+pub fn Record.last_curve(self) -> Curve? {
+  :firing(firing) = @entries[try @latest_firing()] else return none
+  firing.curve
+}
+
+pub fn Entry.words(self) -> Text {
+  match self {
+    :coats(glaze, 1) => glaze.label
+    :coats(glaze, count) => "{glaze.label} ×{count}"
+    :firing(firing) => {
+      name = firing.preset?.label else "Own curve"
+      "{name} to {firing.peak}°" + if firing.is_cut_short { ", cut short" } else { "" }
+    }
+  }
+}
