@@ -4,30 +4,55 @@ import extra/undo { History }
 import ./brush { Brush, Dab }
 import ./carving { Carving }
 import ./curve { Curve }
+import ./glazes { Glaze }
 import ./kiln { Kiln }
+import ./record { Record }
 import ./tile { Tile }
 
 // Each version takes about 12 MB of the GPU's memory.
 const versions_kept = 8
 
-// Replacing the tile is always a step, so the old one is kept as it stood, even in mid-firing.
-pub type Job = paint(Dab) | replace_tile(Carving, seed: u32) | remember | undo | redo
+// A tile with its record, which goes wherever the tile does.
+pub data Piece { tile: Tile, record: Record = Record() }
 
-pub type Bench { pub readonly tile: Tile, brush: Brush, history: History<Tile> }
+// Replacing the tile is always a step, so the old one is kept as it stood, even in mid-firing.
+pub type Job = paint(Dab) | light(Curve) | replace_tile(Carving, seed: u32) | remember | undo | redo
+
+// `last_coat` is the stroke and the jar that were recorded last.
+pub type Bench {
+  pub readonly piece: Piece,
+  brush: Brush,
+  history: History<Piece>,
+  last_coat: (i32, Glaze)? = none,
+}
 
 pub fn Bench.new() -> Bench {
-  Bench { tile: Tile(), brush: Brush(), history: History<Tile>.new(max_steps: versions_kept) }
+  Bench {
+    piece: Piece { tile: Tile() },
+    brush: Brush(),
+    history: History<Piece>.new(max_steps: versions_kept),
+  }
 }
 
 pub fn Bench.carry_out(edit self, job: Job) {
   match job {
-    :paint(dab) => @tile.paint(edit @brush, dab)
+    :paint(dab) => @paint(dab)
+    :light(plan) => @piece.record.add_firing(plan)
     :replace_tile(carving, seed) => {
-      @history.record(replace(edit @tile, Tile(carving: carving, seed: seed)))
+      @history.record(replace(edit @piece, Piece { tile: Tile(carving: carving, seed: seed) }))
     }
-    :remember => @history.record(@tile)
-    :undo => @history.undo(edit @tile)
-    :redo => @history.redo(edit @tile)
+    :remember => @history.record(@piece)
+    :undo => @history.undo(edit @piece)
+    :redo => @history.redo(edit @piece)
+  }
+}
+
+// A stroke is a coat once it gets to the tile, and another if its jar is changed on the way.
+fn Bench.paint(edit self, dab: Dab) {
+  @piece.tile.paint(edit @brush, dab)
+  if @last_coat != (dab.stroke, dab.glaze) and dab.reaches_tile() {
+    @last_coat = (dab.stroke, dab.glaze)
+    @piece.record.add_coat(dab.glaze)
   }
 }
 
@@ -35,4 +60,8 @@ pub fn Bench.can_undo(self) -> Bool { @history.can_undo() }
 
 pub fn Bench.can_redo(self) -> Bool { @history.can_redo() }
 
-pub fn Bench.advance(edit self, edit kiln: Kiln, plan: Curve) { @tile.advance(edit kiln, plan) }
+pub fn Bench.advance(edit self, edit kiln: Kiln, plan: Curve) {
+  was = kiln.stage
+  @piece.tile.advance(edit kiln, plan)
+  @piece.record.follow(was, kiln, plan)
+}

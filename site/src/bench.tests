@@ -1,6 +1,7 @@
 import shading { vec2 }
 import ./cell { Cell }
 import ./crystals { Bloom }
+import ./curve { Preset }
 import ./film { Film }
 import ./glazes { Glaze }
 import ./layout { cell_count, columns }
@@ -23,36 +24,79 @@ fn brush_on(edit bench: Bench, glaze: Glaze) {
 test "Undo and Redo give back each tile with every ingredient where it was" {
   set_time_limit(20m)
   var bench = Bench(), kiln = Kiln()
-  var stages: List<(Carving, List<(Cell, Film, Bloom)>)> = [contents(bench.tile)]
+  var stages: List<(Carving, List<(Cell, Film, Bloom)>)> = [contents(bench.piece.tile)]
   for glaze in [Glaze.cobalt, :frost] {
     bench.carry_out(:remember)
     brush_on(edit bench, glaze)
-    stages.push(contents(bench.tile))
+    stages.push(contents(bench.piece.tile))
   }
 
   // This firing gets one more coat, and is left while it's running.
   bench.carry_out(:remember)
   brush_on(edit bench, :clear)
-  coated = contents(bench.tile)
-  kiln.light()
+  coated = contents(bench.piece.tile)
   hottest = Curve.through([(1, 1320), (48, 1320)])
+  bench.carry_out(:light(hottest))
+  kiln.light()
   for _ in 0..400 { bench.advance(edit kiln, hottest) }
-  stages.push(contents(bench.tile))
+  stages.push(contents(bench.piece.tile))
   expect stages[3].1.map(it => it.0) != coated.1.map(it => it.0)
   bench.carry_out(:replace_tile(:ribs, 7))
-  stages.push(contents(bench.tile))
+  stages.push(contents(bench.piece.tile))
 
   for _ in 0..2 {
     for n in reverse 0..4 {
       bench.carry_out(:undo)
-      expect contents(bench.tile) == stages[n]
+      expect contents(bench.piece.tile) == stages[n]
     }
 
     for n in 1..=4 {
       bench.carry_out(:redo)
-      expect contents(bench.tile) == stages[n]
+      expect contents(bench.piece.tile) == stages[n]
     }
 
     expect not bench.can_redo()
   }
+}
+
+fn words(bench: Bench) -> List<Text> { bench.piece.record.entries.map(entry => entry.words()) }
+
+test "the record follows Undo and Redo, and a new tile has none" {
+  set_time_limit(10m)
+  var bench = Bench(), kiln = Kiln()
+  bench.carry_out(:remember)
+  brush_on(edit bench, :cobalt)
+  bench.carry_out(:remember)
+  bench.carry_out(:light(Preset.quick.curve()))
+  kiln.light()
+  brush_on(edit bench, :garnet)
+  for _ in 0..55 { bench.advance(edit kiln, Preset.quick.curve()) }
+  bench.carry_out(:replace_tile(:ribs, 7))
+  expect words(bench) == []
+
+  quenched: List<Text> = ["Deep Cobalt", "Quick to 196°, cut short", "Garnet"]
+  bench.carry_out(:undo)
+  expect words(bench) == quenched
+  bench.carry_out(:undo)
+  expect words(bench) == ["Deep Cobalt"]
+  bench.carry_out(:redo)
+  expect words(bench) == quenched
+}
+
+test "a stroke is one coat for each jar that it gets to the tile with" {
+  set_time_limit(10m)
+  var bench = Bench()
+  for (glaze, stroke, x) in [
+    (Glaze.ash, 1, -30),
+    (:cobalt, 2, -30),
+    (:cobalt, 2, 60),
+    (:cobalt, 2, 90),
+    (:garnet, 2, 120),
+    (:garnet, 3, 120),
+  ] {
+    at = vec2(F32(x), 100)
+    bench.carry_out(:paint(Dab { glaze, stroke: i32(stroke), from: at, to: at, radius: 22 }))
+  }
+
+  expect words(bench) == ["Deep Cobalt", "Garnet ×2"]
 }

@@ -131,8 +131,7 @@ fn Dab.drag(self, tips: Vec2) -> Drag {
 // A cell is combed just once, when the bristles have passed it or the brush is lifted. If every dab
 // combed it, a shaky stroke would bring each cell the wettest of many bristles.
 fn Trace.extend(edit self, at: Vec2, dab: Dab, drag: Drag) {
-  rim = dab.radius * (least_rim + raggedness * noise(at * 0.13 + vec2(0, dab.seed())))
-  @inside = max(@inside, rim - dab.distance_to(at))
+  @inside = max(@inside, dab.inside_rim(at))
   if @inside <= untouched or @is_combed or (dab.is_held and not drag.has_passed(at)) { return }
 
   // Each bristle keeps its place across the stroke, and runs a little wetter or drier as it goes.
@@ -166,6 +165,22 @@ pub fn Dab.may_reach_tile(self) -> Bool {
 
 fn Dab.may_reach(self, x: Int, y: Int) -> Bool {
   @radius * (least_rim + raggedness) - @distance_to(center_of(x, y)) > untouched
+}
+
+// This goes by the ragged rim itself, so it's slower, but it's right to within about a cell.
+pub fn Dab.reaches_tile(self) -> Bool {
+  if not @may_reach_tile() { return false }
+  for y in 0..tile_foot {
+    for x in tile_left..tile_right {
+      if @may_reach(x, y) and @inside_rim(center_of(x, y)) > untouched { return true }
+    }
+  }
+
+  false
+}
+
+fn Dab.inside_rim(self, at: Vec2) -> F32 {
+  @radius * (least_rim + raggedness * noise(at * 0.13 + vec2(0, @seed()))) - @distance_to(at)
 }
 
 fn Dab.seed(self) -> F32 { F32(@stroke % 1000) * 7.3 }

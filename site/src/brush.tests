@@ -116,3 +116,17 @@ test "a dab may reach the tile if it leaves glaze, and only if a slightly larger
     expect not leaves_glaze(dab)
   }
 }
+
+test "a dab near the tile's edge reaches it if it leaves glaze, and only if it would from a cell or two nearer" (
+  radius: Radius,
+  stroke: u16,
+) {
+  set_time_limit(5m)
+  at = vec2(F32(tile_left) - F32(radius) * each(0.85, 0.95, 1.05) - 1, 100)
+  dab = Dab { glaze: :cobalt, stroke, from: at, to: at, radius: F32(radius) }
+  if dab.reaches_tile() {
+    expect leaves_glaze(Dab { ..dab, from: at + vec2(2, 0), to: at + vec2(2, 0) })
+  } else {
+    expect not leaves_glaze(dab)
+  }
+}

@@ -124,8 +124,9 @@ pub fn redraw_curve(from: (Point, Heat), to: (Point, Heat)) {
 }
 
 pub fn fire() {
-  if @has_gpu != true { return }
+  if @has_gpu != true or not @is_cold { return }
   remember()
+  @jobs.push(:light(@plan))
   @kiln.light()
 }
 
@@ -177,11 +178,11 @@ task play {
     }
 
     if not take_readings.running {
-      take_readings(Pending.of(bench.tile, @pointer else Vec2.zero()))
+      take_readings(Pending.of(bench.piece.tile, @pointer else Vec2.zero()))
     }
 
     graphics.resize_to_display(canvas, most_pixels: 2_500_000)
     cursor = @pointer.map(at => Cursor { at, radius: F32(@brush_radius), is_mark: @is_looking })
-    picture.draw(canvas, bench.tile, @kiln.temperature, cursor, now / 1000.0)
+    picture.draw(canvas, bench.piece.tile, @kiln.temperature, cursor, now / 1000.0)
   }
 }
