@@ -1,4 +1,5 @@
 // One cell's glaze, and the few ways in which that can change.
+import bytes { Bytes }
 import ./mixture { Amount, Degrees, Ingredient, Mixture, capacity, ingredient_count }
 
 // One unit of crystal is two of zinc and one of silica.
@@ -10,6 +11,8 @@ pub type Cell {
   pub readonly crystal: Amount,
   pub readonly melts_at: Degrees,
 } where melts_at == mixture.melting_point(glaze)
+
+pub Cell is Bytes
 
 pub fn Cell.new(glaze: Mixture, crystal: Amount = 0) -> Cell {
   Cell { glaze, crystal, melts_at: mixture.melting_point(glaze) }

@@ -28,6 +28,15 @@ pub fn Ledger.new() -> Ledger {
   Ledger { cells: bare, spare: bare }
 }
 
+// Starts again from the cells that another ledger had.
+pub fn Ledger.of(cells: [Cell]) -> Ledger {
+  require cells.size == cell_count
+  claim identical(result.cells.items(), cells)
+
+  laid = gpu.Buffer.of(cells)
+  Ledger { cells: laid, spare: laid }
+}
+
 // Brushes one coat on each cell.
 pub fn Ledger.add(edit self, coats: gpu.Buffer<Mixture>) {
   require coats.size == cell_count

@@ -52,12 +52,20 @@ pub spec fn excess_after(before: Cell, after: Cell, limit: Limit) -> Int {
 }
 
 // ## Glaze stays out of thin air
-// A tile starts bare, and nothing that's done to it adds to a cell that's off the tile, the drips
-// and the shelf.
+// A new tile is bare, and one that's taken down is bare off the tile, the drips and the shelf.
+// Nothing that's done to either adds to a cell there.
 
 pub spec fn is_bare(cells: [Cell]) -> Bool {
   every cell in cells {
     every i in 0..ingredient_count { cell.holds(i) == 0 }
+  }
+}
+
+pub spec fn is_bare_in_thin_air(cells: [Cell]) -> Bool {
+  cells.size == cell_count and every k in 0..cell_count {
+    if layout.is_thin_air(k) {
+      every i in 0..ingredient_count { cells[k].holds(i) == 0 }
+    }
   }
 }
 

@@ -14,6 +14,7 @@ import ./layout { cell_count, columns, rows }
 import ./ledger { Ledger, Plan }
 import ./mixture { Degrees }
 import ./rules
+import ./snapshot { Snapshot }
 
 pub type Tile {
   pub readonly carving: Carving,
@@ -42,6 +43,38 @@ pub fn Tile.new(carving: Carving = :plain, seed: u32 = 0) -> Tile {
     plans: gpu.Buffer.filled_by(cell_count, _ => Plan {}),
     grain: F32(seed % 1000),
     ticks: seed,
+  }
+}
+
+// The tile that a snapshot was made of. Its plans and spares are filled in before they're read.
+pub fn Tile.of(snapshot: Snapshot) -> Tile {
+  claim identical(result.cells(), snapshot.cells[..])
+  claim rules.is_bare_in_thin_air(result.cells())
+
+  var films = Grid.filled(columns, rows, Film {}), blooms = Grid.filled(columns, rows, Bloom {})
+  films.cells = gpu.Buffer.of(snapshot.films)
+  blooms.cells = gpu.Buffer.of(snapshot.blooms)
+  Tile {
+    carving: snapshot.carving,
+    ledger: Ledger.of(snapshot.cells),
+    films,
+    blooms,
+    spare_blooms: blooms,
+    plans: gpu.Buffer.filled_by(cell_count, _ => Plan {}),
+    grain: snapshot.grain,
+    ticks: snapshot.ticks,
+  }
+}
+
+// Waits for the GPU.
+pub fn Tile.snapshot(self) -> Snapshot {
+  Snapshot {
+    carving: @carving,
+    cells: await @ledger.cells.read(),
+    films: await @films.cells.read(),
+    blooms: await @blooms.cells.read(),
+    grain: @grain,
+    ticks: @ticks,
   }
 }
 
