@@ -1,4 +1,5 @@
 // A firing curve: the temperature that the kiln aims for, through twelve hours.
+import bytes { Bytes }
 
 pub const room_temperature = 20
 pub const hottest = 1320
@@ -14,6 +15,8 @@ pub type Point = Int where 0 <= it <= last_point
 pub type Tick = Int where 0 <= it <= last_tick
 
 pub type Curve { pub readonly points: [Heat; last_point + 1] }
+
+pub Curve is Bytes
 
 // Starts cold, and goes straight from each corner to the next.
 pub fn Curve.through(corners: [(Point, Heat)]) -> Curve {

@@ -1,4 +1,5 @@
 // What has been done to a tile since it was carved, in order.
+import bytes { Bytes }
 import ./curve { Curve, Heat, Preset, room_temperature }
 import ./glazes { Glaze }
 import ./kiln { Kiln, Stage }
@@ -15,6 +16,8 @@ pub data Firing {
 pub type Entry = coats(Glaze, count: Int) | firing(Firing)
 
 pub type Record { pub readonly entries: List<Entry> = [] }
+
+pub Record is Bytes
 
 pub fn Record.new() -> Record { Record {} }
 
