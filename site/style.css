@@ -6,7 +6,7 @@ body { margin: 0; }
 
 main { display: grid; grid-template-columns: minmax(0, 1fr) 360px; height: 100dvh; }
 .kiln { position: relative; min-height: 0; background: #0c0907; }
-canvas { position: absolute; width: 100%; height: 100%; touch-action: none; cursor: crosshair; }
+.kiln canvas { position: absolute; width: 100%; height: 100%; touch-action: none; cursor: crosshair; }
 .caption { position: absolute; inset: auto 1rem 0.6rem; margin: 0; text-align: center; color: #e8dccb; text-shadow: 0 1px 6px #000, 0 0 2px #000; pointer-events: none; }
 
 aside { display: flex; flex-direction: column; gap: 11px; padding: 10px 20px; overflow-y: auto; border-left: 1px solid var(--border); }
@@ -20,7 +20,8 @@ h2 { margin: 0; font: 600 11px var(--font-sans); letter-spacing: 0.09em; text-tr
 .tiles { --gap: 4px; flex-wrap: nowrap; }
 .tiles button { flex: auto; padding-inline: 4px; }
 
-.look { margin-block: -6px -4px; min-height: 24px; height: 24px; }
+.open-rack .badge { padding: 0 6px; line-height: 16px; }
+.look, .open-rack { margin-block: -6px -4px; min-height: 24px; height: 24px; }
 .look[aria-pressed="true"] { background: var(--muted); color: var(--primary-text); box-shadow: inset 0 0 0 1px var(--primary); }
 .jars { display: grid; grid-template-columns: repeat(4, 1fr); gap: 2px; margin-inline: -6px; }
 .jar { display: grid; justify-items: center; gap: 1px; padding: 6px 0 4px; border-radius: 8px; font-size: 12px; line-height: 1.25; white-space: nowrap; }
@@ -57,7 +58,8 @@ p.keys { position: absolute; margin: 0; padding: 2px 6px; border-radius: 4px; fo
 .pad p.keys { bottom: calc(100% + 4px); left: 0; }
 circle.keys { fill: none; stroke: #fff; stroke-width: 1.5; }
 /* Fire stays in reach when the controls have to scroll. */
-.actions { --gap: 8px; position: sticky; bottom: -10px; margin-block: -8px; padding-block: 6px; background: var(--background); }
+.actions { --gap: 6px; flex-wrap: nowrap; position: sticky; bottom: -10px; margin-block: -8px; padding-block: 6px; background: var(--background); }
+.actions button { gap: 4px; padding-inline: 8px; white-space: nowrap; }
 .actions button:first-child { flex: 1; }
 /* So does the reading, for someone who's looking. It's never laid over the picture. */
 .dock { display: contents; }
@@ -87,9 +89,38 @@ aside:has(.looking) > section :is(button, input, .pad) { scroll-margin-bottom: 1
 .crystals { margin: 0; font-size: 13px; color: var(--muted-foreground); }
 .crystals strong { font-weight: 400; font-variant-numeric: tabular-nums; color: var(--foreground); }
 
+/* A notice is clear of the controls, and the brush works through it. */
+.toasts { --toasts-inset: 4px auto auto 4px; }
+.toasts, .toast { pointer-events: none; }
+.toast button { pointer-events: auto; }
+
+/* Each kept tile is shown on its shelf, above a paper label. */
+dialog.rack { display: flex; flex-direction: column; gap: 0; width: fit-content; min-width: min(420px, 100vw); max-width: calc(100vw - 48px); max-height: calc(100dvh - 32px); padding: 0; overflow: hidden; background: #1b1511; }
+.rack > header { display: flex; align-items: center; gap: 12px; margin: 0; padding: 12px 14px 10px 22px; }
+.rack h2 { font: 500 22px var(--font-heading); letter-spacing: 0; text-transform: none; color: var(--foreground); }
+.rack > header p { flex: 1; margin: 0; color: var(--muted-foreground); }
+.shelves { display: flex; flex-wrap: wrap; justify-content: center; align-items: start; gap: 24px 18px; max-width: 1010px; margin: 0; padding: 4px 22px 24px; overflow-y: auto; outline: none; }
+.shelves .empty { max-width: 340px; margin: 0; }
+.shelves article { display: grid; gap: 8px; width: 224px; }
+.photo { display: block; width: 100%; aspect-ratio: 256 / 280; object-fit: cover; object-position: 50% 25%; border-radius: 6px; background: #0c0907; box-shadow: 0 6px 14px #0008; }
+.photo.lost { display: grid; place-items: center; font-size: 36px; color: #6f6256; }
+.tag { display: grid; gap: 6px; padding: 9px 12px 10px; border-radius: 3px; font-size: 13px; line-height: 1.3; color: #33261a; background: linear-gradient(#efe4cd, #e4d6ba); box-shadow: 0 3px 8px #0007; }
+.tag header { display: flex; align-items: baseline; justify-content: space-between; padding-bottom: 4px; border-bottom: 1px solid #33261a33; }
+.tag h3 { margin: 0; font: 600 18px var(--font-heading); color: inherit; }
+.tag ol { display: grid; gap: 3px; margin: 0; padding: 0; list-style: none; }
+.tag li { display: flex; gap: 7px; margin: 0; }
+.tag li > :is(svg, .swatch) { flex: none; width: 13px; height: 13px; margin: 2px 0 0; color: #94481a; }
+.tag .swatch { box-shadow: 0 0 0 1px #33261a55; }
+.tag p { margin: 0; font-size: 11.5px; color: #5c4a37; }
+.tag strong { color: #94261a; }
+
 @media (max-width: 760px) {
+  dialog.rack { width: 100vw; max-width: none; height: 100dvh; max-height: none; margin: 0; border: 0; border-radius: 0; }
+  .rack > header { padding-left: 14px; }
+  .shelves { padding-inline: 14px; }
+  .shelves article { grid-template-columns: 2fr 3fr; align-items: start; width: 100%; }
   main { grid-template: min(116vw, 62dvh) minmax(0, 1fr) / minmax(0, 1fr); }
   aside { border-left: 0; }
-  .look { height: 32px; margin-block: 0; }
+  .look, .open-rack { height: 32px; margin-block: 0; }
   .caption { inset: auto 0 0; padding: 3px 8px; font-size: 11.5px; line-height: 1.25; background: #000a; }
 }

@@ -1,9 +1,12 @@
 // The page: the kiln on one side, and its controls on the other.
 import widgets/shortcuts { Command, Listener }
+import widgets/toasts { ToastList }
 import widgets/tooltips { Tooltips }
 import ./firing { Actions, Firing }
+import ./gallery { Gallery }
 import ./jars { Jars }
 import ./potter
+import ./rack
 import ./readings { Reading, Weights }
 import ./stage { Stage }
 import ./studio
@@ -59,6 +62,8 @@ view Page() {
       </div>
       <Weights/>
     </aside>
+    if rack.is_open { <Gallery/> }
+    <ToastList/>
     <Tooltips/>
   </main>
 }

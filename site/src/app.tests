@@ -110,6 +110,7 @@ test "no button loses the curve that a person drew last" {
   for label in tab.texts(css("button:not(.jar)")) {
     tab.click(label)
     wait(100ms)
+    if label == "Rack" { tab.click("Close the rack") }
   }
 
   tab.click("Slow cool")

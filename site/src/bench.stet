@@ -16,7 +16,14 @@ const versions_kept = 8
 pub data Piece { tile: Tile, record: Record = Record() }
 
 // Replacing the tile is always a step, so the old one is kept as it stood, even in mid-firing.
-pub type Job = paint(Dab) | light(Curve) | replace_tile(Carving, seed: u32) | remember | undo | redo
+pub type Job =
+  | paint(Dab)
+  | light(Curve)
+  | replace_tile(Carving, seed: u32)
+  | set_aside
+  | remember
+  | undo
+  | redo
 
 // `last_coat` is the stroke and the jar that were recorded last.
 pub type Bench {
@@ -24,6 +31,7 @@ pub type Bench {
   brush: Brush,
   history: History<Piece>,
   last_coat: (i32, Glaze)? = none,
+  copies: List<Piece> = [],
 }
 
 pub fn Bench.new() -> Bench {
@@ -41,6 +49,7 @@ pub fn Bench.carry_out(edit self, job: Job) {
     :replace_tile(carving, seed) => {
       @history.record(replace(edit @piece, Piece { tile: Tile(carving: carving, seed: seed) }))
     }
+    :set_aside => @copies.push(@piece)
     :remember => @history.record(@piece)
     :undo => @history.undo(edit @piece)
     :redo => @history.redo(edit @piece)
@@ -55,6 +64,9 @@ fn Bench.paint(edit self, dab: Dab) {
     @piece.record.add_coat(dab.glaze)
   }
 }
+
+// The copies that have been set aside since the last call.
+pub fn Bench.take_copies(edit self) -> List<Piece> { replace(edit @copies, []) }
 
 pub fn Bench.can_undo(self) -> Bool { @history.can_undo() }
 

@@ -2,6 +2,7 @@
 import icons { Icon }
 import ./curve { Preset }
 import ./graph { Graph }
+import ./rack
 import ./studio
 
 pub view Firing() {
@@ -62,6 +63,13 @@ pub view Actions() {
       on.click={studio.redo()}
     >
       <Icon name={icons.redo_2}/>"Redo"
+    </button>
+    <button
+      data-tip="Put a copy of this tile on the rack"
+      disabled={not studio.can_keep}
+      on.click={rack.keep()}
+    >
+      <Icon name={icons.bookmark}/>"Keep"
     </button>
   </div>
 }

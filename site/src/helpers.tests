@@ -142,6 +142,49 @@ pub fn cool(tab: BrowserTab) {
   wait(2500ms)
 }
 
+// ## The rack
+
+pub fn open_laptop() -> BrowserTab { open_studio(width: 1080, height: 675) }
+
+// A level stroke across most of the tile, in a laptop's window.
+pub fn stroke(tab: BrowserTab, jar: Str, y: F64) {
+  tab.click(jar)
+  drag_pixels(tab, (180.0, y), (540.0, y))
+}
+
+// Returns what the page says of it.
+pub fn keep(tab: BrowserTab) -> Text {
+  tab.click("Keep")
+  wait(300ms)
+  last_notice(tab)
+}
+
+pub fn last_notice(tab: BrowserTab) -> Text {
+  (tab.texts(css(".toast")).first() else "").replace(" ×", "")
+}
+
+pub fn open_rack(tab: BrowserTab) {
+  tab.click(css(".open-rack"))
+  wait(100ms)
+}
+
+// The text of whatever matches on the rack.
+pub fn on_rack(tab: BrowserTab, selector: Str) -> List<Text> {
+  open_rack(tab)
+  found = tab.texts(css(".rack {selector}"))
+  tab.press("escape")
+  found
+}
+
+// The selector of one kept tile.
+pub fn card(number: Int) -> Text { "article[aria-label='No. {number}']" }
+
+pub fn label(tab: BrowserTab, number: Int) -> List<Text> { on_rack(tab, "{card(number)} li") }
+
+pub fn numbers(tab: BrowserTab) -> List<Int> {
+  on_rack(tab, "h3").map(name => name.replace("No. ", "").to_int() else panic("not a number"))
+}
+
 // Expects a puddle that looks like spilled glass, on a shelf whose edges are beyond the last cells.
 pub fn expect_rounded_puddle(films: Grid<Film>) {
   // How many rows of each column have enough glaze to show.

@@ -34,7 +34,7 @@ pub view Weights() {
   </section>
 }
 
-fn grams(tenths: Int) -> Text { "{tenths / 10}.{tenths % 10} g" }
+pub fn grams(tenths: Int) -> Text { "{tenths / 10}.{tenths % 10} g" }
 
 view Weight(label: Str, tenths: Int) {
   <div><dt>{label}</dt><dd>{grams(tenths)}</dd></div>

@@ -4,13 +4,15 @@ import gpu
 import graphics
 import shading { Vec2 }
 import ./assay { Pending, Weights }
-import ./bench { Bench, Job }
+import ./bench { Bench, Job, Piece }
 import ./brush { Dab }
 import ./carving { Carving }
 import ./cell { Cell }
 import ./curve { Curve, Heat, Point, Preset }
 import ./glazes { Glaze }
+import ./keepsake { Keepsake }
 import ./kiln { Kiln }
+import ./packing
 import ./picture { Cursor }
 
 const ticks_per_second = 120.0
@@ -31,6 +33,7 @@ pub var sample: Cell? = none
 var pointer: Vec2? = none
 
 pub live is_cold = @kiln.stage == :idle
+pub live can_keep = @is_cold and @has_gpu == true
 
 var screen: HTMLCanvasElement? = none
 var stroke: i32 = 0
@@ -132,6 +135,25 @@ pub fn fire() {
 
 pub fn switch_off() { @kiln.switch_off() }
 
+// ## Copies for the rack
+
+// These have come off the GPU, oldest first.
+var copies: List<Keepsake> = []
+
+pub fn ask_for_copy() { @jobs.push(:set_aside) }
+
+// Waits for the oldest copy that was asked for. It's none if that was lost with the GPU.
+pub fn next_copy() -> Keepsake? {
+  await until not @copies.is_empty() or not (pack.running or @jobs.any(job => job is :set_aside))
+  if @copies.is_empty() { none } else { @copies.remove(0) }
+}
+
+action pack(piece: Piece) {
+  queue if running
+
+  if await packing.pack(piece) is some(packed) { @copies.push(packed) }
+}
+
 // ## Running
 
 // A browser may take its GPU away, as after a long sleep, and then have none for a while.
@@ -142,6 +164,7 @@ task find_gpu {
     if is_found {
       await gpu.lost()
       take_readings.stop()
+      pack.stop()
       (@has_gpu, @kiln, @is_brushing) = (none, Kiln(), false)
       (@can_undo, @can_redo) = (false, false)
     }
@@ -167,6 +190,7 @@ task play {
   loop {
     now = await Window.next_frame()
     for job in replace(edit @jobs, []) { bench.carry_out(job) }
+    for piece in bench.take_copies() { pack(piece) }
     (@can_undo, @can_redo) = (bench.can_undo(), bench.can_redo())
 
     // A hidden tab gets no frames, so the gap is limited.

@@ -1,10 +1,23 @@
-// The controls for starting a new tile.
+// The controls for starting a new tile, or opening the rack of kept ones.
+import icons { Icon }
 import ./carving { Carving }
+import ./rack
 import ./studio
 
 pub view Tiles() {
   <section aria-label="Tiles">
-    <h2>"Take a new tile"</h2>
+    <header>
+      <h2>"Take a new tile"</h2>
+      <button
+        class="small open-rack"
+        aria-haspopup="dialog"
+        data-tip="See the tiles that you've kept"
+        on.click={rack.open()}
+      >
+        <Icon name={icons.layout_grid}/>"Rack"
+        if rack.count > 0 { " " <span class="badge primary">"{rack.count}"</span> }
+      </button>
+    </header>
     <div class="row tiles">
       for carving in Carving.all {
         <button class="small" on.click={studio.take_tile(carving)}>{carving.label}</button>

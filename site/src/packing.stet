@@ -1,0 +1,39 @@
+// Packs a tile up for the rack. It's 5 MB as it comes, and the browser's gzip saves most of that.
+import browser
+import bytes
+import shading
+import ./assay { Pending }
+import ./bench { Piece }
+import ./curve { room_temperature }
+import ./keepsake { Keepsake, Label }
+import ./picture
+
+// It has the shape of the smallest view of the tile and its shelf.
+pub const picture_width = 384
+pub const picture_height = 450
+
+// It's none if the browser can't do its part.
+pub fn pack(piece: Piece) -> Keepsake? {
+  label = Label {
+    carving: piece.tile.carving,
+    record: piece.record,
+    picture: try (await photograph(piece) catch _ { return none }),
+    weights: (await Pending.of(piece.tile, shading.Vec2.zero()).read()).weights,
+  }
+
+  // Reading the cells and encoding them each hold the page up, so it gets a frame in between.
+  taken = await piece.tile.snapshot()
+  await sleep(20ms)
+  stream = Blob([Uint8Array(bytes.encode(taken))]).stream().pipe_through(CompressionStream(:gzip))
+  packed = await Response(stream).array_buffer() catch _ { return none }
+  Keepsake { label, packed: packed.list() }
+}
+
+fn photograph(piece: Piece) -> List<u8>? {
+  canvas = document.create_element("canvas")
+  canvas.width = picture_width
+  canvas.height = picture_height
+  picture.draw(canvas, piece.tile, room_temperature, none, 0.0)
+  jpeg = try await canvas.blob("image/jpeg")
+  (await jpeg.array_buffer()).list()
+}
