@@ -102,6 +102,8 @@ dialog.rack { display: flex; flex-direction: column; gap: 0; width: fit-content;
 .shelves { display: flex; flex-wrap: wrap; justify-content: center; align-items: start; gap: 24px 18px; max-width: 1010px; margin: 0; padding: 4px 22px 24px; overflow-y: auto; outline: none; }
 .shelves .empty { max-width: 340px; margin: 0; }
 .shelves article { display: grid; gap: 8px; width: 224px; }
+.shelves .row { --gap: 5px; flex-wrap: nowrap; }
+.shelves .row button:not(.icon) { flex: auto; padding-inline: 6px; }
 .photo { display: block; width: 100%; aspect-ratio: 256 / 280; object-fit: cover; object-position: 50% 25%; border-radius: 6px; background: #0c0907; box-shadow: 0 6px 14px #0008; }
 .photo.lost { display: grid; place-items: center; font-size: 36px; color: #6f6256; }
 .tag { display: grid; gap: 6px; padding: 9px 12px 10px; border-radius: 3px; font-size: 13px; line-height: 1.3; color: #33261a; background: linear-gradient(#efe4cd, #e4d6ba); box-shadow: 0 3px 8px #0007; }
@@ -119,6 +121,8 @@ dialog.rack { display: flex; flex-direction: column; gap: 0; width: fit-content;
   .rack > header { padding-left: 14px; }
   .shelves { padding-inline: 14px; }
   .shelves article { grid-template-columns: 2fr 3fr; align-items: start; width: 100%; }
+  .shelves .row { grid-area: 2 / span 2; }
+  .shelves .row button { min-width: 40px; height: 40px; }
   main { grid-template: min(116vw, 62dvh) minmax(0, 1fr) / minmax(0, 1fr); }
   aside { border-left: 0; }
   .look, .open-rack { height: 32px; margin-block: 0; }

@@ -1,4 +1,5 @@
 // The page: the kiln on one side, and its controls on the other.
+import widgets/dialog { ConfirmDialog }
 import widgets/shortcuts { Command, Listener }
 import widgets/toasts { ToastList }
 import widgets/tooltips { Tooltips }
@@ -63,6 +64,7 @@ view Page() {
       <Weights/>
     </aside>
     if rack.is_open { <Gallery/> }
+    <ConfirmDialog/>
     <ToastList/>
     <Tooltips/>
   </main>

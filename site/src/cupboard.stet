@@ -57,6 +57,9 @@ fn put_alone(file: File) -> Outcome {
   if is_stored { :kept(number) } else { :not_stored }
 }
 
+// Returns false if the browser refused.
+pub fn remove(number: Int) -> Bool { await Storage.set_file("{tiles}{number}", none) }
+
 fn next_number(on_rack: [Int], spent: [Int]) -> Int? {
   claim (result is none) == (on_rack.size >= 12)
 

@@ -47,9 +47,11 @@ view Card(slot: Slot) {
         height={picture_height}
         on.mount={await develop(element, label.picture)}
       ></canvas>
+      <div class="row"><Remove number={slot.number}/></div>
       <Tag name={name} label={label}/>
     } else {
       <div class="photo lost"><Icon name={icons.image_off}/></div>
+      <div class="row"><Remove number={slot.number}/></div>
       <div class="tag">
         <header><h3>{name}</h3></header>
         <p>
@@ -58,6 +60,17 @@ view Card(slot: Slot) {
       </div>
     }
   </article>
+}
+
+view Remove(number: Int) {
+  <button
+    class="small icon ghost end"
+    aria-label="Remove No. {number}"
+    data-tip="Remove"
+    on.click={rack.remove(number)}
+  >
+    <Icon name={icons.trash_2}/>
+  </button>
 }
 
 fn develop(canvas: HTMLCanvasElement, jpeg: [u8]) {

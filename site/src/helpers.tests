@@ -176,6 +176,15 @@ pub fn on_rack(tab: BrowserTab, selector: Str) -> List<Text> {
   found
 }
 
+// `answer` is the button to press when it asks.
+pub fn remove(tab: BrowserTab, number: Int, answer: Str = "Remove") {
+  open_rack(tab)
+  tab.click("Remove No. {number}")
+  tab.click(answer)
+  wait(100ms)
+  tab.press("escape")
+}
+
 // The selector of one kept tile.
 pub fn card(number: Int) -> Text { "article[aria-label='No. {number}']" }
 

@@ -1,8 +1,8 @@
-// Keeping tiles, and their labels.
+// Keeping and removing tiles, and their labels.
 import test_tabs { BrowserTab, css, open_tab, wait }
 import ./helpers {
   drag, drag_pixels, keep, label, last_notice, numbers, on_rack, open_laptop, open_page,
-  open_studio, stroke, weights,
+  open_studio, remove, stroke, weights,
 }
 
 with test_tabs
@@ -67,6 +67,30 @@ test "a tile that the browser can't store isn't shown as kept, and takes no numb
   tab.reload()
   wait(300ms)
   expect numbers(tab) == [1, 2]
+}
+
+test "a full rack pushes nothing out, and has room once a person agrees to remove a tile" {
+  set_time_limit(30m)
+  tab = open_studio()
+  for n in 0..12 {
+    drag(tab, (40, 60), (60 + n * 10, 60))
+    _ = keep(tab)
+  }
+
+  twelve = on_rack(tab, "article")
+  expect keep(tab) == "The rack is full. Remove a tile to keep this one."
+  remove(tab, 5, answer: "Leave it")
+  expect on_rack(tab, "article") == twelve and twelve.size == 12
+
+  own = weights(tab)
+  remove(tab, 5)
+  expect keep(tab) == "Kept as No. 13." and weights(tab) == own
+  expect numbers(tab) == [1, 2, 3, 4, 6, 7, 8, 9, 10, 11, 12, 13]
+
+  // Removing needs no free space.
+  tab.set_storage_full(true)
+  remove(tab, 2)
+  expect keep(tab) == not_kept and numbers(tab) == [1, 3, 4, 6, 7, 8, 9, 10, 11, 12, 13]
 }
 
 // ## While a Keep is under way

@@ -1,5 +1,6 @@
 // The rack as this tab knows it, and what a person can do with it.
 import storage
+import widgets/dialog
 import widgets/toasts
 import ./cupboard { Outcome, Slot }
 import ./studio
@@ -51,4 +52,24 @@ fn announce(outcome: Outcome) {
       duration: 15s,
     )
   }
+}
+
+// ## Removing
+
+pub action remove(number: Int) {
+  skip if running for number
+
+  is_agreed = await dialog.confirm(
+    "Remove No. {number} from the rack?",
+    detail: "Undo can't bring it back.",
+    accept: "Remove",
+    decline: "Leave it",
+    is_destructive: true,
+  )
+  if not is_agreed { return }
+  if not await cupboard.remove(number) {
+    toasts.show("The browser wouldn't remove No. {number}.", kind: :error)
+  }
+
+  refresh()
 }
