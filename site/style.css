@@ -100,6 +100,7 @@ dialog.rack { display: flex; flex-direction: column; gap: 0; width: fit-content;
 .rack h2 { font: 500 22px var(--font-heading); letter-spacing: 0; text-transform: none; color: var(--foreground); }
 .rack > header p { flex: 1; margin: 0; color: var(--muted-foreground); }
 .shelves { display: flex; flex-wrap: wrap; justify-content: center; align-items: start; gap: 24px 18px; max-width: 1010px; margin: 0; padding: 4px 22px 24px; overflow-y: auto; outline: none; }
+.shelves[aria-busy="true"], .shelves[aria-busy="true"] button { cursor: progress; }
 .shelves .empty { max-width: 340px; margin: 0; }
 .shelves article { display: grid; gap: 8px; width: 224px; }
 .shelves .row { --gap: 5px; flex-wrap: nowrap; }

@@ -7,6 +7,7 @@ import ./curve { Curve }
 import ./glazes { Glaze }
 import ./kiln { Kiln }
 import ./record { Record }
+import ./snapshot { Snapshot }
 import ./tile { Tile }
 
 // Each version takes about 12 MB of the GPU's memory.
@@ -20,6 +21,7 @@ pub type Job =
   | paint(Dab)
   | light(Curve)
   | replace_tile(Carving, seed: u32)
+  | take_down(Snapshot, Record)
   | set_aside
   | remember
   | undo
@@ -46,15 +48,16 @@ pub fn Bench.carry_out(edit self, job: Job) {
   match job {
     :paint(dab) => @paint(dab)
     :light(plan) => @piece.record.add_firing(plan)
-    :replace_tile(carving, seed) => {
-      @history.record(replace(edit @piece, Piece { tile: Tile(carving: carving, seed: seed) }))
-    }
+    :replace_tile(carving, seed) => @swap_for(Piece { tile: Tile(carving: carving, seed: seed) })
+    :take_down(snapshot, record) => @swap_for(Piece { tile: Tile.of(snapshot), record })
     :set_aside => @copies.push(@piece)
     :remember => @history.record(@piece)
     :undo => @history.undo(edit @piece)
     :redo => @history.redo(edit @piece)
   }
 }
+
+fn Bench.swap_for(edit self, take next: Piece) { @history.record(replace(edit @piece, next)) }
 
 // A stroke is a coat once it gets to the tile, and another if its jar is changed on the way.
 fn Bench.paint(edit self, dab: Dab) {

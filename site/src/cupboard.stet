@@ -25,6 +25,13 @@ pub fn slots() -> List<Slot>? {
   found
 }
 
+pub type Found = whole(Keepsake) | damaged | out_of_reach
+
+pub fn get(number: Int) -> Found {
+  :found(file) = await Storage.get_file("{tiles}{number}") else return :out_of_reach
+  :whole(await open(file) else return :damaged)
+}
+
 fn open(file: File) -> Keepsake? { keepsake.unseal(try await Files.read_bytes(file)) }
 
 fn numbered(prefix: Str) -> List<(Int, File)>? {

@@ -7,6 +7,7 @@ import ./keepsake { Label }
 import ./packing { picture_height, picture_width }
 import ./rack
 import ./readings { grams }
+import ./studio
 
 pub view Gallery() {
   <dialog.Dialog class="rack" aria-label="The rack" on.close={rack.close()}>
@@ -17,7 +18,7 @@ pub view Gallery() {
         <Icon name={icons.x}/>
       </button>
     </header>
-    <div class="shelves" tabindex="-1">
+    <div class="shelves" tabindex="-1" aria-busy={rack.bring_out.running}>
       if rack.slots is some(slots) {
         for slot in slots { <Card slot={slot}/> }
         if slots.is_empty() {
@@ -47,7 +48,17 @@ view Card(slot: Slot) {
         height={picture_height}
         on.mount={await develop(element, label.picture)}
       ></canvas>
-      <div class="row"><Remove number={slot.number}/></div>
+      <div class="row">
+        <button
+          class="small"
+          aria-label="Take down {name}"
+          disabled={studio.has_gpu != true}
+          on.click={rack.bring_out(slot.number)}
+        >
+          "Take down"
+        </button>
+        <Remove number={slot.number}/>
+      </div>
       <Tag name={name} label={label}/>
     } else {
       <div class="photo lost"><Icon name={icons.image_off}/></div>

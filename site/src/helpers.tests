@@ -176,6 +176,12 @@ pub fn on_rack(tab: BrowserTab, selector: Str) -> List<Text> {
   found
 }
 
+pub fn take_down(tab: BrowserTab, number: Int) {
+  open_rack(tab)
+  tab.click("Take down No. {number}")
+  wait(100ms)
+}
+
 // `answer` is the button to press when it asks.
 pub fn remove(tab: BrowserTab, number: Int, answer: Str = "Remove") {
   open_rack(tab)

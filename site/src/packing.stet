@@ -1,4 +1,4 @@
-// Packs a tile up for the rack. It's 5 MB as it comes, and the browser's gzip saves most of that.
+// Packs a tile for the rack, and unpacks it. A snapshot takes 5 MB, and gzip saves most of that.
 import browser
 import bytes
 import shading
@@ -7,6 +7,7 @@ import ./bench { Piece }
 import ./curve { room_temperature }
 import ./keepsake { Keepsake, Label }
 import ./picture
+import ./snapshot { Snapshot }
 
 // It has the shape of the smallest view of the tile and its shelf.
 pub const picture_width = 384
@@ -27,6 +28,13 @@ pub fn pack(piece: Piece) -> Keepsake? {
   stream = Blob([Uint8Array(bytes.encode(taken))]).stream().pipe_through(CompressionStream(:gzip))
   packed = await Response(stream).array_buffer() catch _ { return none }
   Keepsake { label, packed: packed.list() }
+}
+
+// It's none if what was packed isn't a tile.
+pub fn unpack(packed: [u8]) -> Snapshot? {
+  stream = Blob([Uint8Array(packed)]).stream().pipe_through(DecompressionStream(:gzip))
+  plain = await Response(stream).array_buffer() catch _ { return none }
+  bytes.try_decode<Snapshot>(plain.list())
 }
 
 fn photograph(piece: Piece) -> List<u8>? {

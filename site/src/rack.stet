@@ -3,6 +3,9 @@ import storage
 import widgets/dialog
 import widgets/toasts
 import ./cupboard { Outcome, Slot }
+import ./packing
+import ./record { Record }
+import ./snapshot { Snapshot }
 import ./studio
 
 // It's none until the browser's storage has been read.
@@ -23,7 +26,11 @@ pub action refresh() {
 
 pub fn open() { @is_open = true }
 
-pub fn close() { @is_open = false }
+// The rack stays open while a tile is on its way, so one can't arrive in the middle of other work.
+pub fn close() {
+  @is_open = false
+  bring_out.stop()
+}
 
 // ## Keeping
 
@@ -52,6 +59,40 @@ fn announce(outcome: Outcome) {
       duration: 15s,
     )
   }
+}
+
+// ## Taking down
+
+pub action bring_out(number: Int) {
+  restart if running
+
+  (snapshot, record) = await fetch(number) else return
+  if studio.has_gpu != true { return }
+  studio.take_down(snapshot, record)
+  close()
+}
+
+// If it can't give the whole tile, it says why.
+fn fetch(number: Int) -> (Snapshot, Record)? {
+  found = await cupboard.get(number)
+  if found is :out_of_reach {
+    toasts.show("The browser couldn't fetch No. {number}.", kind: :error)
+    refresh()
+    return none
+  }
+
+  if found is :whole(kept) and await packing.unpack(kept.packed) is some(snapshot) {
+    return (snapshot, kept.label.record)
+  }
+
+  toasts.show("No. {number} is unreadable.", kind: :error)
+  if edit @slots is some(slots) {
+    for edit slot in slots {
+      if slot.number == number { slot.label = none }
+    }
+  }
+
+  none
 }
 
 // ## Removing

@@ -14,6 +14,8 @@ import ./keepsake { Keepsake }
 import ./kiln { Kiln }
 import ./packing
 import ./picture { Cursor }
+import ./record { Record }
+import ./snapshot { Snapshot }
 
 const ticks_per_second = 120.0
 
@@ -55,9 +57,18 @@ pub fn show_on(canvas: HTMLCanvasElement) { @screen = canvas }
 // ## The tile
 
 pub fn take_tile(carving: Carving) {
-  (@kiln, @is_brushing) = (Kiln(), false)
+  take_out()
   @jobs.push(:replace_tile(carving, u32(Random.below(1_000_000))))
 }
+
+pub fn take_down(take snapshot: Snapshot, take record: Record) {
+  take_out()
+  if record.last_curve() is some(last) { choose_curve(last) }
+  @jobs.push(:take_down(snapshot, record))
+}
+
+// The tile is about to be swapped for another, which ends its firing and its stroke.
+fn take_out() { (@kiln, @is_brushing) = (Kiln(), false) }
 
 // Makes a step for Undo. A firing is one step, however much is brushed on while it lasts.
 fn remember() {
@@ -65,7 +76,7 @@ fn remember() {
 }
 
 pub fn undo() {
-  (@kiln, @is_brushing) = (Kiln(), false)
+  take_out()
   @jobs.push(:undo)
 }
 
@@ -165,8 +176,8 @@ task find_gpu {
       await gpu.lost()
       take_readings.stop()
       pack.stop()
-      (@has_gpu, @kiln, @is_brushing) = (none, Kiln(), false)
-      (@can_undo, @can_redo) = (false, false)
+      take_out()
+      (@has_gpu, @can_undo, @can_redo) = (none, false, false)
     }
 
     await sleep(2s)
