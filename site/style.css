@@ -5,6 +5,12 @@
 body { margin: 0; }
 
 main { display: grid; grid-template-columns: minmax(0, 1fr) 360px; height: 100dvh; }
+.stage { position: relative; display: grid; grid-auto-flow: column; grid-auto-columns: 1fr; gap: 2px; container-type: size; background: #000; }
+/* A plate hangs just above its tile, whose top is 130 cells over the middle of the picture. */
+.plate { position: absolute; left: 25%; bottom: calc(50% + min(50cqw * 130 / 256, 100cqh * 130 / 300) + 6px); translate: -50%; display: flex; align-items: center; height: 32px; margin: 0; padding: 0 12px; border-radius: 3px; font: 600 16px var(--font-heading); white-space: nowrap; color: #efe4cd; background: #000a; pointer-events: none; }
+.plate.kept { left: 75%; gap: 4px; padding-right: 2px; color: #33261a; background: #efe4cd; }
+.stage:has(.plate) .caption { inset: auto 0 0; padding: 6px 8px; background: #000b; }
+.plate button { color: inherit; background: none; pointer-events: auto; }
 .kiln { position: relative; min-height: 0; background: #0c0907; }
 .kiln canvas { position: absolute; width: 100%; height: 100%; touch-action: none; cursor: crosshair; }
 .caption { position: absolute; inset: auto 1rem 0.6rem; margin: 0; text-align: center; color: #e8dccb; text-shadow: 0 1px 6px #000, 0 0 2px #000; pointer-events: none; }
@@ -15,6 +21,7 @@ aside header { display: flex; align-items: center; justify-content: space-betwee
 h1 { margin: 0; font-size: 22px; font-weight: 500; }
 h2 { margin: 0; font: 600 11px var(--font-sans); letter-spacing: 0.09em; text-transform: uppercase; color: var(--muted-foreground); }
 .note { min-height: 2.8em; margin: 0; font-size: 13px; line-height: 1.4; color: var(--muted-foreground); }
+.note b { color: var(--primary-text); }
 .note strong { color: var(--foreground); }
 
 .tiles { --gap: 4px; flex-wrap: nowrap; }
@@ -22,7 +29,7 @@ h2 { margin: 0; font: 600 11px var(--font-sans); letter-spacing: 0.09em; text-tr
 
 .open-rack .badge { padding: 0 6px; line-height: 16px; }
 .look, .open-rack { margin-block: -6px -4px; min-height: 24px; height: 24px; }
-.look[aria-pressed="true"] { background: var(--muted); color: var(--primary-text); box-shadow: inset 0 0 0 1px var(--primary); }
+:is(.look, .shelves button)[aria-pressed="true"] { background: var(--muted); color: var(--primary-text); box-shadow: inset 0 0 0 1px var(--primary); }
 .jars { display: grid; grid-template-columns: repeat(4, 1fr); gap: 2px; margin-inline: -6px; }
 .jar { display: grid; justify-items: center; gap: 1px; padding: 6px 0 4px; border-radius: 8px; font-size: 12px; line-height: 1.25; white-space: nowrap; }
 .jar:hover { background: var(--muted); }
@@ -92,17 +99,19 @@ aside:has(.looking) > section :is(button, input, .pad) { scroll-margin-bottom: 1
 /* A notice is clear of the controls, and the brush works through it. */
 .toasts { --toasts-inset: 4px auto auto 4px; }
 .toasts, .toast { pointer-events: none; }
+.toast { width: fit-content; padding-block: 4px; }
 .toast button { pointer-events: auto; }
 
 /* Each kept tile is shown on its shelf, above a paper label. */
 dialog.rack { display: flex; flex-direction: column; gap: 0; width: fit-content; min-width: min(420px, 100vw); max-width: calc(100vw - 48px); max-height: calc(100dvh - 32px); padding: 0; overflow: hidden; background: #1b1511; }
 .rack > header { display: flex; align-items: center; gap: 12px; margin: 0; padding: 12px 14px 10px 22px; }
-.rack h2 { font: 500 22px var(--font-heading); letter-spacing: 0; text-transform: none; color: var(--foreground); }
+.rack h2 { flex: none; font: 500 22px var(--font-heading); letter-spacing: 0; text-transform: none; color: var(--foreground); }
 .rack > header p { flex: 1; margin: 0; color: var(--muted-foreground); }
-.shelves { display: flex; flex-wrap: wrap; justify-content: center; align-items: start; gap: 24px 18px; max-width: 1010px; margin: 0; padding: 4px 22px 24px; overflow-y: auto; outline: none; }
+.shelves { display: grid; grid-template-columns: repeat(auto-fit, 224px); justify-content: center; align-items: start; gap: 24px 18px; max-width: 1010px; margin: 0; padding: 4px 22px 24px; overflow-y: auto; outline: none; }
 .shelves[aria-busy="true"], .shelves[aria-busy="true"] button { cursor: progress; }
-.shelves .empty { max-width: 340px; margin: 0; }
-.shelves article { display: grid; gap: 8px; width: 224px; }
+.shelves:has(.empty) { display: block; max-width: 420px; }
+.shelves .empty { margin: 0; }
+.shelves article { display: grid; gap: 8px; }
 .shelves .row { --gap: 5px; flex-wrap: nowrap; }
 .shelves .row button:not(.icon) { flex: auto; padding-inline: 6px; }
 .photo { display: block; width: 100%; aspect-ratio: 256 / 280; object-fit: cover; object-position: 50% 25%; border-radius: 6px; background: #0c0907; box-shadow: 0 6px 14px #0008; }
@@ -120,8 +129,8 @@ dialog.rack { display: flex; flex-direction: column; gap: 0; width: fit-content;
 @media (max-width: 760px) {
   dialog.rack { width: 100vw; max-width: none; height: 100dvh; max-height: none; margin: 0; border: 0; border-radius: 0; }
   .rack > header { padding-left: 14px; }
-  .shelves { padding-inline: 14px; }
-  .shelves article { grid-template-columns: 2fr 3fr; align-items: start; width: 100%; }
+  .shelves { grid-template-columns: 1fr; padding-inline: 14px; }
+  .shelves article { grid-template-columns: 2fr 3fr; align-items: start; }
   .shelves .row { grid-area: 2 / span 2; }
   .shelves .row button { min-width: 40px; height: 40px; }
   main { grid-template: min(116vw, 62dvh) minmax(0, 1fr) / minmax(0, 1fr); }

@@ -24,12 +24,13 @@ pub data Weights { on_tile: Int = 0, dripped: Int = 0, total: Int = 0, crystal: 
 
 pub data Assay { weights: Weights, sample: Cell }
 
-pub fn Pending.of(tile: Tile, pointer: Vec2) -> Pending {
+// The pointer may be on another tile than the one that's weighed.
+pub fn Pending.of(tile: Tile, sampled: Tile, pointer: Vec2) -> Pending {
   Pending {
     rows: gpu.Buffer.filled_by(rows, row => weigh_row(tile, row)),
     sample: gpu.Buffer.filled_by(1, _ => {
-      (x, y) = drips.cell_in_front(pointer, tile)
-      tile.cell_at(x, y)
+      (x, y) = drips.cell_in_front(pointer, sampled)
+      sampled.cell_at(x, y)
     }),
   }
 }

@@ -18,7 +18,7 @@ pub view Gallery() {
         <Icon name={icons.x}/>
       </button>
     </header>
-    <div class="shelves" tabindex="-1" aria-busy={rack.bring_out.running}>
+    <div class="shelves" tabindex="-1" aria-busy={rack.is_fetching}>
       if rack.slots is some(slots) {
         for slot in slots { <Card slot={slot}/> }
         if slots.is_empty() {
@@ -53,9 +53,18 @@ view Card(slot: Slot) {
           class="small"
           aria-label="Take down {name}"
           disabled={studio.has_gpu != true}
-          on.click={rack.bring_out(slot.number)}
+          on.click={rack.take_down(slot.number)}
         >
           "Take down"
+        </button>
+        <button
+          class="small"
+          aria-label="Compare {name}"
+          aria-pressed={studio.compared_number == slot.number}
+          disabled={studio.has_gpu != true}
+          on.click={rack.compare(slot.number)}
+        >
+          "Compare"
         </button>
         <Remove number={slot.number}/>
       </div>

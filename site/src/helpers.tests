@@ -1,6 +1,6 @@
 // Steps for the page's tests, and a check of a puddle. Places are in cells, as in layout.stet.
 import graphics { Grid }
-import test_tabs { BrowserTab, TestColor, css, open_blank_tab, wait }
+import test_tabs { BoundingBox, BrowserTab, TestColor, css, open_blank_tab, wait }
 import ./film { Film }
 import ./layout { columns, rows, shelf_row }
 
@@ -142,6 +142,20 @@ pub fn cool(tab: BrowserTab) {
   wait(2500ms)
 }
 
+pub fn is_within(box: BoundingBox, width: Int, height: Int) -> Bool {
+  0 <= box.x
+    and box.x + box.width <= F64(width)
+    and 0 <= box.y
+    and box.y + box.height <= F64(height)
+}
+
+// The picture, the buttons and each line of the reading are in the window, and clear of each other.
+pub fn expect_all_in_sight(tab: BrowserTab, width: Int, height: Int) {
+  boxes = tab.bounding_boxes(css("canvas, .actions, .sample p, .bar, .parts li"))
+  expect boxes.all(box => is_within(box, width, height))
+  for i, box in boxes { expect not boxes[..i].any(other => other.overlaps(box)) }
+}
+
 // ## The rack
 
 pub fn open_laptop() -> BrowserTab { open_studio(width: 1080, height: 675) }
@@ -182,6 +196,12 @@ pub fn take_down(tab: BrowserTab, number: Int) {
   wait(100ms)
 }
 
+pub fn compare(tab: BrowserTab, number: Int) {
+  open_rack(tab)
+  tab.click("Compare No. {number}")
+  wait(100ms)
+}
+
 // `answer` is the button to press when it asks.
 pub fn remove(tab: BrowserTab, number: Int, answer: Str = "Remove") {
   open_rack(tab)
@@ -199,6 +219,8 @@ pub fn label(tab: BrowserTab, number: Int) -> List<Text> { on_rack(tab, "{card(n
 pub fn numbers(tab: BrowserTab) -> List<Int> {
   on_rack(tab, "h3").map(name => name.replace("No. ", "").to_int() else panic("not a number"))
 }
+
+// ## The shelf
 
 // Expects a puddle that looks like spilled glass, on a shelf whose edges are beyond the last cells.
 pub fn expect_rounded_puddle(films: Grid<Film>) {

@@ -1,8 +1,9 @@
 // The tool that only looks.
-import test_tabs { BoundingBox, BrowserTab, css, wait }
+import test_tabs { BrowserTab, css, wait }
 import ./glazes { Glaze }
 import ./helpers {
-  color_at, drag, drag_pixels, fire_fast, hold_key, look, open_studio, point_at, reading, weights,
+  color_at, expect_all_in_sight, is_within, drag, drag_pixels, fire_fast, hold_key, look,
+  open_studio, point_at, reading, weights,
 }
 
 with test_tabs
@@ -118,20 +119,6 @@ test "Show me goes back to the brush, and Look takes over from the potter in mid
   drag(tab, (40, 200), (200, 200))
   wait(2s)
   expect weight(tab) == left and chosen_tools(tab) == ["Look"]
-}
-
-fn is_within(box: BoundingBox, width: Int, height: Int) -> Bool {
-  0 <= box.x
-    and box.x + box.width <= F64(width)
-    and 0 <= box.y
-    and box.y + box.height <= F64(height)
-}
-
-// The picture, the buttons and each line of the reading are in the window, and clear of each other.
-fn expect_all_in_sight(tab: BrowserTab, width: Int, height: Int) {
-  boxes = tab.bounding_boxes(css("canvas, .actions, .sample p, .bar, .parts li"))
-  expect boxes.all(box => is_within(box, width, height))
-  for i, box in boxes { expect not boxes[..i].any(other => other.overlaps(box)) }
 }
 
 test "on a phone, a touch's mark and its whole reading stay on the screen with the tile" {

@@ -1,7 +1,7 @@
 // Packs a tile for the rack, and unpacks it. A snapshot takes 5 MB, and gzip saves most of that.
 import browser
 import bytes
-import shading
+import shading { Vec2 }
 import ./assay { Pending }
 import ./bench { Piece }
 import ./curve { room_temperature }
@@ -15,12 +15,7 @@ pub const picture_height = 450
 
 // It's none if the browser can't do its part.
 pub fn pack(piece: Piece) -> Keepsake? {
-  label = Label {
-    carving: piece.tile.carving,
-    record: piece.record,
-    picture: try (await photograph(piece) catch _ { return none }),
-    weights: (await Pending.of(piece.tile, shading.Vec2.zero()).read()).weights,
-  }
+  label = try (await label_of(piece) catch _ { return none })
 
   // Reading the cells and encoding them each hold the page up, so it gets a frame in between.
   taken = await piece.tile.snapshot()
@@ -37,11 +32,14 @@ pub fn unpack(packed: [u8]) -> Snapshot? {
   bytes.try_decode<Snapshot>(plain.list())
 }
 
-fn photograph(piece: Piece) -> List<u8>? {
+fn label_of(piece: Piece) -> Label? {
   canvas = document.create_element("canvas")
   canvas.width = picture_width
   canvas.height = picture_height
   picture.draw(canvas, piece.tile, room_temperature, none, 0.0)
-  jpeg = try await canvas.blob("image/jpeg")
-  (await jpeg.array_buffer()).list()
+
+  // The canvas is blank until the GPU has caught up, which this waits for.
+  weights = (await Pending.of(piece.tile, piece.tile, Vec2.zero()).read()).weights
+  jpeg = await (try await canvas.blob("image/jpeg")).array_buffer()
+  Label { carving: piece.tile.carving, record: piece.record, weights, picture: jpeg.list() }
 }

@@ -11,7 +11,7 @@ import ./room
 import ./tile { Tile }
 
 // The outline of the brush, or in its place a mark on the spot that's being read.
-pub data Cursor { at: Vec2, radius: F32, is_mark: Bool = false }
+pub data Cursor { at: Vec2, radius: F32, is_mark: Bool = false, mark_scale: F32 = 1 }
 
 const mark_radius: F32 = 3.5
 
@@ -65,7 +65,10 @@ fn film_curve(amount: F32) -> F32 { tanh(amount * 1.2) }
 // A pale line with a dark edge, so that it shows on any glaze.
 fn add_ring(behind: Rgb, at: Vec2, ring: Cursor, light: Light) -> Rgb {
   if ring.radius == 0 { return behind }
-  if ring.is_mark { return add_mark(behind, (at - ring.at).length(), light) }
+  if ring.is_mark {
+    return add_mark(behind, (at - ring.at).length() / ring.mark_scale, light)
+  }
+
   distance = abs((at - ring.at).length() - ring.radius) / light.pixel
   (behind * (1 - smoothstep(3, 1, distance) * 0.35)).mix(
     white,

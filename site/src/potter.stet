@@ -25,6 +25,7 @@ pub fn stop() {
 
 pub fn show_another() {
   studio.stop_looking()
+  studio.stop_comparing()
   (@is_working, @turn) = (true, @turn + 1)
 }
 

@@ -13,6 +13,7 @@ pub var slots: List<Slot>? = none
 pub var is_open = false
 
 pub live count = @slots?.size else 0
+pub live is_fetching = bring_out.running
 
 live other_tabs = storage.watch("rack/tile/", on.outside_change: refresh())
 
@@ -61,14 +62,42 @@ fn announce(outcome: Outcome) {
   }
 }
 
-// ## Taking down
+// ## Taking down and comparing
 
-pub action bring_out(number: Int) {
+type Purpose = take_down | compare
+
+pub fn take_down(number: Int) { bring_out(number, :take_down) }
+
+pub fn compare(number: Int) {
+  if studio.compared_number == number {
+    studio.stop_comparing()
+    close()
+  } else {
+    bring_out(number, :compare)
+  }
+}
+
+// Its tile may be removed here or in another tab, or turn out to be unreadable.
+task end_comparison {
+  run while studio.compared_number is some(number) and not is_readable(number)
+
+  studio.stop_comparing()
+}
+
+fn is_readable(number: Int) -> Bool {
+  @slots is some(slots) and slots.any(slot => slot.number == number and slot.label is not none)
+}
+
+action bring_out(number: Int, purpose: Purpose) {
   restart if running
 
   (snapshot, record) = await fetch(number) else return
   if studio.has_gpu != true { return }
-  studio.take_down(snapshot, record)
+  match purpose {
+    :take_down => studio.take_down(snapshot, record)
+    :compare => studio.compare(number, snapshot)
+  }
+
   close()
 }
 

@@ -1,5 +1,6 @@
 // What the glaze under the pointer is made of, and where all of it has gone.
 import ./cell { Cell }
+import ./curve { room_temperature }
 import ./mixture { Ingredient, Role }
 import ./studio
 
@@ -41,9 +42,18 @@ view Weight(label: Str, tenths: Int) {
 }
 
 view Sample(cell: Cell) {
-  state = if cell.is_molten(i32(studio.kiln.temperature)) { "Molten" } else { "Solid" }
+  heat = if studio.sampled_number is none { studio.kiln.temperature } else { room_temperature }
+  state = if cell.is_molten(i32(heat)) { "Molten" } else { "Solid" }
 
-  <p class="note"><strong>"{state}. "</strong>"This mixture melts at {cell.melts_at}°."</p>
+  <p class="note">
+    if studio.sampled_number is some(number) {
+      <b>"No. {number}: "</b>
+    } else if studio.compared_number is not none {
+      <b>"Your tile: "</b>
+    }
+    <strong>"{state}. "</strong>
+    "This mixture melts at {cell.melts_at}°."
+  </p>
   <div class="bar">
     for ingredient in Ingredient.all {
       <span

@@ -1,10 +1,11 @@
 // The picture of the kiln, and the words that are laid over it.
 import browser
+import icons { Icon }
 import shading { Vec2, vec2 }
 import ./hand { Holder, arrow_of }
 import ./layout
 import ./potter
-import ./studio
+import ./studio { Side }
 
 fn place_of(event: PointerEvent) -> Vec2 {
   size = vec2(F32(max(event.width, 1.0)), F32(max(event.height, 1.0)))
@@ -16,14 +17,40 @@ fn place_of(event: PointerEvent) -> Vec2 {
 const keys_reach = vec2(layout.columns, 250)
 
 pub view Stage() {
+  <div class="stage">
+    <Picture side={:own} name="An upright tile"/>
+    if studio.compared_number is some(number) {
+      <Picture side={:kept} name="No. {number}"/>
+      <p class="plate">"Your tile"</p>
+      <p class="plate kept">
+        "No. {number}"
+        <button
+          class="small icon ghost"
+          aria-label="Stop comparing"
+          on.click={studio.stop_comparing()}
+        >
+          <Icon name={icons.x}/>
+        </button>
+      </p>
+    }
+    <Caption/>
+  </div>
+}
+
+// A kept tile can only be read, so nothing that's done in its picture gets to the brush.
+view Picture(side: Side, name: Str) {
   var holder: Holder? = none
   var at = layout.center_of(layout.columns / 2, layout.tile_foot / 2)
-  live purpose: Text = if studio.is_looking { "read its glaze" } else { "brush on a coat of glaze" }
+  live only_reads = studio.is_looking or side == :kept
+  live purpose: Text = if @only_reads { "read its glaze" } else { "brush on a coat of glaze" }
 
   fn press(hand: Holder, place: Vec2) {
     if @holder is not none { return }
-    (@holder, @at) = (hand, place)
-    studio.load_brush()
+    if side == :own {
+      (@holder, @at) = (hand, place)
+      studio.load_brush()
+    }
+
     move(hand, place)
   }
 
@@ -34,7 +61,7 @@ pub view Stage() {
     }
 
     @at = place
-    studio.hover(place)
+    studio.hover(place, side: side)
   }
 
   fn lift(hand: Holder) {
@@ -56,10 +83,12 @@ pub view Stage() {
   }
 
   <div
-    class="kiln"
+    class="kiln {side.name}"
     role="application"
-    aria-label={if studio.is_looking { "Mark" } else { "Brush" }}
-    aria-describedby="brush-keys"
+    aria-label={
+      if side == :kept { "Mark on {name}" } else if @only_reads { "Mark" } else { "Brush" }
+    }
+    aria-describedby="keys-{side.name}"
     tabindex="0"
     on.keydown={steer(event)}
     on.keyup={if event.key == " " { lift(:keys) }}
@@ -68,23 +97,22 @@ pub view Stage() {
     <canvas
       role="img"
       tabindex="-1"
-      aria-label="An upright tile on a kiln shelf. Drag across it to {@purpose}."
-      on.mount={studio.show_on(element)}
+      aria-label="{name} on a kiln shelf. Drag across it to {@purpose}."
+      on.mount={studio.show_on(element, side)}
       on.pointerdown={if event.button == 0 { press(:pointer(event.id), place_of(event)) }}
       on.pointermove={move(:pointer(event.id), place_of(event))}
       on.pointerup={lift(:pointer(event.id))}
       on.pointercancel={lift(:pointer(event.id))}
       on.pointerleave={studio.hover(none)}
     ></canvas>
-    <p class="keys" id="brush-keys">
-      if studio.is_looking {
+    <p class="keys" id="keys-{side.name}">
+      if @only_reads {
         "The arrows move the mark, finely with Shift."
       } else {
         "The arrows move the brush, finely with Shift. Hold Space to brush."
       }
     </p>
-    if not studio.is_cold { <p class="pyrometer">"{studio.kiln.temperature}°"</p> }
-    <Caption/>
+    if side == :own and not studio.is_cold { <p class="pyrometer">"{studio.kiln.temperature}°"</p> }
   </div>
 }
 
@@ -97,6 +125,8 @@ view Caption() {
       "{design.lesson} Touch anything to take over."
     } else if studio.is_looking {
       "Touch the glaze to read it. Choose a jar to brush again."
+    } else if studio.is_cold and studio.compared_number is not none {
+      "Point at either tile to read it. You can still brush and fire your own."
     } else if studio.is_cold {
       "Brush one glaze over another, and then fire the tile."
     } else if studio.kiln.stage == :cooling {

@@ -8,7 +8,7 @@ import ./bench { Bench, Job, Piece }
 import ./brush { Dab }
 import ./carving { Carving }
 import ./cell { Cell }
-import ./curve { Curve, Heat, Point, Preset }
+import ./curve { Curve, Heat, Point, Preset, room_temperature }
 import ./glazes { Glaze }
 import ./keepsake { Keepsake }
 import ./kiln { Kiln }
@@ -16,8 +16,14 @@ import ./packing
 import ./picture { Cursor }
 import ./record { Record }
 import ./snapshot { Snapshot }
+import ./tile { Tile }
 
 const ticks_per_second = 120.0
+
+// A person's own tile, or the kept one that's being compared with it.
+pub type Side = own | kept
+
+data Compared { number: Int, snapshot: Snapshot }
 
 pub var has_gpu: Bool? = none
 pub var glaze = Glaze.cobalt
@@ -31,13 +37,22 @@ pub var can_redo = false
 pub var weights = Weights {}
 pub var sample: Cell? = none
 
-// Where the brush or the mark is, if it's anywhere in the picture.
-var pointer: Vec2? = none
+// The number of the kept tile that `sample` is from, or none if it's from the person's own.
+pub var sampled_number: Int? = none
 
+// Where the brush or the mark is, if it's anywhere in either picture.
+var pointer: Vec2? = none
+var pointed_side = Side.own
+
+// This isn't on the GPU, so a comparison outlasts a lost one.
+var compared: Compared? = none
+
+pub live compared_number = @compared?.number
 pub live is_cold = @kiln.stage == :idle
 pub live can_keep = @is_cold and @has_gpu == true
 
 var screen: HTMLCanvasElement? = none
+var kept_screen: HTMLCanvasElement? = none
 var stroke: i32 = 0
 
 // A stroke ends when its tile is taken away, or the rest of it would have no step for Undo.
@@ -52,7 +67,9 @@ var needs_step = false
 // Only `play` has the bench, so everything else leaves it these to do.
 var jobs: List<Job> = []
 
-pub fn show_on(canvas: HTMLCanvasElement) { @screen = canvas }
+pub fn show_on(canvas: HTMLCanvasElement, side: Side) {
+  if side == :own { @screen = canvas } else { @kept_screen = canvas }
+}
 
 // ## The tile
 
@@ -100,8 +117,8 @@ pub fn stop_looking() {
 }
 
 // The mark stays when the pointer goes, or a finger would take the reading with it.
-pub fn hover(at: Vec2?) {
-  if at is not none or not @is_looking { @pointer = at }
+pub fn hover(at: Vec2?, side: Side = :own) {
+  if at is not none or not @is_looking { (@pointer, @pointed_side) = (at, side) }
 }
 
 // Begins a new stroke, whose coat goes on top of the last one's.
@@ -146,6 +163,17 @@ pub fn fire() {
 
 pub fn switch_off() { @kiln.switch_off() }
 
+// ## Comparing
+
+pub fn compare(number: Int, take snapshot: Snapshot) { @compared = Compared { number, snapshot } }
+
+// The picture grows again, so a stroke that went on would jump.
+pub fn stop_comparing() {
+  if @compared is none { return }
+  (@compared, @is_brushing) = (none, false)
+  if @pointed_side == :kept { (@pointer, @pointed_side) = (none, :own) }
+}
+
 // ## Copies for the rack
 
 // These have come off the GPU, oldest first.
@@ -185,18 +213,18 @@ task find_gpu {
 }
 
 // The answer takes a moment to come back, and drawing mustn't wait for it.
-action take_readings(pending: Pending) {
+action take_readings(pending: Pending, number: Int?) {
   skip if running
 
   assay = await pending.read()
-  (@weights, @sample) = (assay.weights, assay.sample)
+  (@weights, @sample, @sampled_number) = (assay.weights, assay.sample, number)
   await sleep(80ms)
 }
 
 task play {
   run while @has_gpu == true and @screen is some(canvas)
 
-  var bench = Bench()
+  var bench = Bench(), beside: (Int, Tile)? = none
   var last_frame = await Window.next_frame(), ticks_due = 0.0
   loop {
     now = await Window.next_frame()
@@ -212,12 +240,33 @@ task play {
       bench.advance(edit @kiln, @plan)
     }
 
-    if not take_readings.running {
-      take_readings(Pending.of(bench.piece.tile, @pointer else Vec2.zero()))
+    if beside.map(it => it.0) != @compared_number {
+      beside = @compared.map(it => (it.number, Tile.of(it.snapshot)))
     }
 
-    graphics.resize_to_display(canvas, most_pixels: 2_500_000)
-    cursor = @pointer.map(at => Cursor { at, radius: F32(@brush_radius), is_mark: @is_looking })
-    picture.draw(canvas, bench.piece.tile, @kiln.temperature, cursor, now / 1000.0)
+    if not take_readings.running {
+      at = @pointer else Vec2.zero()
+      if @pointed_side == :kept and beside is some((number, kept)) {
+        take_readings(Pending.of(bench.piece.tile, kept, at), number)
+      } else {
+        take_readings(Pending.of(bench.piece.tile, bench.piece.tile, at), none)
+      }
+    }
+
+    draw(canvas, :own, bench.piece.tile, @kiln.temperature, now / 1000.0)
+    if beside is some((_, kept)) and @kept_screen is some(other) {
+      draw(other, :kept, kept, room_temperature, 0.0)
+    }
   }
+}
+
+// Two tiles are drawn about half as wide as one, so they share the pixels and the mark is enlarged.
+fn draw(canvas: HTMLCanvasElement, side: Side, tile: Tile, temperature: Int, seconds: F64) {
+  shown = if @compared is none { 1 } else { 2 }
+  graphics.resize_to_display(canvas, most_pixels: 2_500_000 / shown)
+  place = if side == @pointed_side { @pointer } else { none }
+  is_mark = @is_looking or side == :kept
+  cursor =
+    place.map(at => Cursor { at, radius: F32(@brush_radius), is_mark, mark_scale: F32(shown) })
+  picture.draw(canvas, tile, temperature, cursor, seconds)
 }
