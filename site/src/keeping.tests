@@ -142,3 +142,31 @@ test "two tabs that keep at once lose no tile, share no number and don't overfil
     == ["Kept as No. 12.", "The rack is full. Remove a tile to keep this one."]
   for tab in [first, second] { expect numbers(tab) == List.filled_by(12, n => n + 1) }
 }
+
+// ## The caption
+
+fn says_fired(tab: BrowserTab) -> Bool {
+  tab.has_text(css(".caption"), "The tile is fired, and can be kept.")
+}
+
+test "the caption says that a tile is fired from when the kiln is cold, until it's changed" {
+  set_time_limit(20m)
+  tab = open_studio()
+  for next in ["stroke", "Undo", "Ribs", "Fire"] {
+    tab.click("Fire")
+    wait(300ms)
+    tab.click("Switch off")
+    expect not says_fired(tab)
+    wait(500ms)
+    tab.click("Look")
+    expect says_fired(tab)
+    tab.click("Lagoon")
+    if next == "stroke" { drag(tab, (40, 60), (200, 60)) } else { tab.click(next) }
+    expect not says_fired(tab)
+  }
+
+  // A quenched firing never came to its end.
+  tab.click("Ribs")
+  wait(500ms)
+  expect not says_fired(tab)
+}

@@ -116,13 +116,18 @@ view Picture(side: Side, name: Str) {
   </div>
 }
 
+const fired = "The tile is fired, and can be kept."
+
 view Caption() {
   <p class="caption">
     if studio.has_gpu == false {
       "This page needs WebGPU."
     } else if potter.design is some(design) {
       <strong>"{design.title}. "</strong>
-      "{design.lesson} Touch anything to take over."
+      if studio.is_just_fired { "{fired}" } else { "{design.lesson}" }
+      " Touch anything to take over."
+    } else if studio.is_just_fired {
+      "{fired}"
     } else if studio.is_looking {
       "Touch the glaze to read it. Choose a jar to brush again."
     } else if studio.is_cold and studio.compared_number is not none {

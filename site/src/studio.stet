@@ -32,6 +32,7 @@ pub var is_looking = false
 pub var plan = Preset.slow_cool.curve()
 pub var own_curve: Curve? = none
 pub var kiln = Kiln()
+pub var is_just_fired = false
 pub var can_undo = false
 pub var can_redo = false
 pub var weights = Weights {}
@@ -85,11 +86,14 @@ pub fn take_down(take snapshot: Snapshot, take record: Record) {
 }
 
 // The tile is about to be swapped for another, which ends its firing and its stroke.
-fn take_out() { (@kiln, @is_brushing) = (Kiln(), false) }
+fn take_out() {
+  (@kiln, @is_brushing, @is_just_fired) = (Kiln(), false, false)
+}
 
 // Makes a step for Undo. A firing is one step, however much is brushed on while it lasts.
 fn remember() {
   if @is_cold { @jobs.push(:remember) }
+  @is_just_fired = false
 }
 
 pub fn undo() {
@@ -235,11 +239,13 @@ task play {
     // A hidden tab gets no frames, so the gap is limited.
     ticks_due += min(now - last_frame, 100.0) / 1000.0 * ticks_per_second
     last_frame = now
+    was_cold = @is_cold
     while ticks_due >= 1.0 {
       ticks_due -= 1.0
       bench.advance(edit @kiln, @plan)
     }
 
+    if @is_cold and not was_cold { @is_just_fired = true }
     if beside.map(it => it.0) != @compared_number {
       beside = @compared.map(it => (it.number, Tile.of(it.snapshot)))
     }
