@@ -3,6 +3,7 @@ import widgets/dialog { ConfirmDialog }
 import widgets/shortcuts { Command, Listener }
 import widgets/toasts { ToastList }
 import widgets/tooltips { Tooltips }
+import ./cupboard
 import ./firing { Actions, Firing }
 import ./gallery { Gallery }
 import ./jars { Jars }
@@ -12,6 +13,11 @@ import ./readings { Reading, Weights }
 import ./stage { Stage }
 import ./studio
 import ./tiles { Tiles }
+
+// Only Keep and Remove change the rack.
+claim never uses Storage.set except [cupboard.put, cupboard.remove]
+claim never uses cupboard.put except [rack.keep]
+claim never uses cupboard.remove except [rack.remove]
 
 type Shortcut = fire | undo | redo
 

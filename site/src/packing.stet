@@ -1,6 +1,5 @@
 // Packs a tile for the rack, and unpacks it. A snapshot takes 5 MB, and gzip saves most of that.
 import browser
-import bytes
 import shading { Vec2 }
 import ./assay { Pending }
 import ./bench { Piece }
@@ -20,7 +19,7 @@ pub fn pack(piece: Piece) -> Keepsake? {
   // Reading the cells and encoding them each hold the page up, so it gets a frame in between.
   taken = await piece.tile.snapshot()
   await sleep(20ms)
-  stream = Blob([Uint8Array(bytes.encode(taken))]).stream().pipe_through(CompressionStream(:gzip))
+  stream = Blob([Uint8Array(taken.to_bytes())]).stream().pipe_through(CompressionStream(:gzip))
   packed = await Response(stream).array_buffer() catch _ { return none }
   Keepsake { label, packed: packed.list() }
 }
@@ -29,7 +28,7 @@ pub fn pack(piece: Piece) -> Keepsake? {
 pub fn unpack(packed: [u8]) -> Snapshot? {
   stream = Blob([Uint8Array(packed)]).stream().pipe_through(DecompressionStream(:gzip))
   plain = await Response(stream).array_buffer() catch _ { return none }
-  bytes.try_decode<Snapshot>(plain.list())
+  Snapshot.from_bytes(plain.list())
 }
 
 fn label_of(piece: Piece) -> Label? {

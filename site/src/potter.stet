@@ -33,6 +33,8 @@ task work {
   run while studio.has_gpu == true and @design is some(current)
   restart on @turn
 
+  claim never uses Storage
+
   round = @turn / Design.all.size
   for _ in 0..@own_steps { studio.undo() }
   studio.take_tile(current.carving)

@@ -21,7 +21,20 @@ pub Record is Bytes
 
 pub fn Record.new() -> Record { Record {} }
 
+// How many coats from one jar the entries add up to.
+spec fn coats_of(entries: [Entry], glaze: Glaze) -> Int {
+  entries.sum(entry => if entry is :coats(jar, count) and jar == glaze { count } else { 0 })
+}
+
 pub fn Record.add_coat(edit self, glaze: Glaze) {
+  claim every jar: Glaze {
+    coats_of(@entries, jar) == coats_of(old @entries, jar) + if jar == glaze { 1 } else { 0 }
+  }
+
+  // It goes at the end, and all that came before it stays in order.
+  claim @entries.last() is some(:coats(jar, _)) and jar == glaze
+  claim every i in 0..@entries.size - 1 { @entries[i] == (old @entries)[i] }
+
   if @entries.last() is some(:coats(last, count)) and last == glaze {
     @entries[@entries.size - 1] = :coats(glaze, count + 1)
   } else {
@@ -43,6 +56,10 @@ pub fn Record.follow(edit self, was: Stage, kiln: Kiln, plan: Curve) {
 }
 
 fn Firing.follow(edit self, was: Stage, kiln: Kiln, plan: Curve) {
+  // It never gets a ready-made curve's name back, or keeps one while the kiln follows another.
+  claim @preset is none or (@preset == old @preset and @curve == old @curve)
+  claim if was == :firing { @curve == plan } else { @curve == old @curve }
+
   if was == :firing and plan != @curve { (@curve, @preset) = (plan, none) }
   @peak = max(@peak, kiln.temperature)
   @is_cut_short = kiln.stage != :idle or kiln.was_switched_off

@@ -19,6 +19,14 @@ pub data Snapshot {
 
 pub Snapshot is Bytes
 
+pub fn Snapshot.to_bytes(self) -> List<u8> {
+  claim Snapshot.from_bytes(result) is some(again) and identical(again, self)
+
+  bytes.encode(self)
+}
+
+pub fn Snapshot.from_bytes(plain: [u8]) -> Snapshot? { bytes.try_decode<Snapshot>(plain) }
+
 // Whether the cells that are in thin air have nothing in them.
 fn is_grounded(cells: [Cell]) -> Bool {
   for k in 0..min(cells.size, cell_count) {

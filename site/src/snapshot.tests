@@ -8,10 +8,6 @@ fn hold(edit tile: Tile, temperature: mixture.Degrees, ticks: Int) {
   for _ in 0..ticks { tile.fire(temperature) }
 }
 
-fn through_bytes(snapshot: Snapshot) -> Snapshot? {
-  bytes.try_decode<Snapshot>(bytes.encode(snapshot))
-}
-
 test "a tile that's made again from its bytes is the same, and goes on firing in the same way" {
   set_time_limit(20m)
   var tile = Tile(carving: :ripples, seed: 4321), bristles = Brush()
@@ -27,7 +23,7 @@ test "a tile that's made again from its bytes is the same, and goes on firing in
   expect kept.cells.any(cell => cell.crystal > 0)
   expect kept.cells[index_of(0, layout.shelf_row)..].any(cell => cell.glaze != mixture.nothing)
 
-  var again = Tile.of(through_bytes(kept) else panic("it was refused"))
+  var again = Tile.of(Snapshot.from_bytes(kept.to_bytes()) else panic("it was refused"))
   expect await again.snapshot() == kept
   hold(edit tile, 1070, 100)
   hold(edit again, 1070, 100)
@@ -47,9 +43,7 @@ data Forgery {
 
 Forgery is Bytes
 
-fn is_accepted(forgery: Forgery) -> Bool {
-  bytes.try_decode<Snapshot>(bytes.encode(forgery)) is not none
-}
+fn is_accepted(forgery: Forgery) -> Bool { Snapshot.from_bytes(bytes.encode(forgery)) is not none }
 
 fn is_accepted_with(cell: Cell, x: Int, y: Int) -> Bool {
   var forgery = Forgery {}

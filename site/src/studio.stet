@@ -228,6 +228,8 @@ action take_readings(pending: Pending, number: Int?) {
 task play {
   run while @has_gpu == true and @screen is some(canvas)
 
+  claim never uses Storage
+
   var bench = Bench(), beside: (Int, Tile)? = none
   var last_frame = await Window.next_frame(), ticks_due = 0.0
   loop {

@@ -48,7 +48,7 @@ pub fn Tile.new(carving: Carving = :plain, seed: u32 = 0) -> Tile {
 
 // The tile that a snapshot was made of. Its plans and spares are filled in before they're read.
 pub fn Tile.of(snapshot: Snapshot) -> Tile {
-  claim identical(result.cells(), snapshot.cells[..])
+  claim result.matches(snapshot)
   claim rules.is_bare_in_thin_air(result.cells())
 
   var films = Grid.filled(columns, rows, Film {}), blooms = Grid.filled(columns, rows, Bloom {})
@@ -68,6 +68,8 @@ pub fn Tile.of(snapshot: Snapshot) -> Tile {
 
 // Waits for the GPU.
 pub fn Tile.snapshot(self) -> Snapshot {
+  claim @matches(result)
+
   Snapshot {
     carving: @carving,
     cells: await @ledger.cells.read(),
@@ -76,6 +78,13 @@ pub fn Tile.snapshot(self) -> Snapshot {
     grain: @grain,
     ticks: @ticks,
   }
+}
+
+pub spec fn Tile.matches(self, snapshot: Snapshot) -> Bool {
+  identical(@cells(), snapshot.cells[..])
+    and identical(@films.cells.items(), snapshot.films[..])
+    and identical(@blooms.cells.items(), snapshot.blooms[..])
+    and identical((@carving, @grain, @ticks), (snapshot.carving, snapshot.grain, snapshot.ticks))
 }
 
 pub spec fn Tile.cells(self) -> [Cell] { @ledger.cells.items() }
