@@ -12,6 +12,9 @@ import ./studio
 pub var slots: List<Slot>? = none
 pub var is_open = false
 
+// These have a sound checksum, but turned out not to hold a tile.
+var spoiled = Set<Int>()
+
 pub live count = @slots?.size else 0
 pub live is_fetching = bring_out.running
 
@@ -22,10 +25,15 @@ task load { refresh() }
 pub action refresh() {
   restart if running
 
-  if await cupboard.slots() is some(found) { @slots = found }
+  found = await cupboard.slots() else return
+  @slots =
+    found.map(slot => if @spoiled.has(slot.number) { Slot { ..slot, label: none } } else { slot })
 }
 
-pub fn open() { @is_open = true }
+pub fn open() {
+  @is_open = true
+  if @slots is none { refresh() }
+}
 
 // The rack stays open while a tile is on its way, so one can't arrive in the middle of other work.
 pub fn close() {
@@ -103,24 +111,20 @@ action bring_out(number: Int, purpose: Purpose) {
 
 // If it can't give the whole tile, it says why.
 fn fetch(number: Int) -> (Snapshot, Record)? {
-  found = await cupboard.get(number)
-  if found is :out_of_reach {
-    toasts.show("The browser couldn't fetch No. {number}.", kind: :error)
-    refresh()
-    return none
-  }
+  match await cupboard.get(number) {
+    :whole(kept) => {
+      if await packing.unpack(kept.packed) is some(snapshot) {
+        return (snapshot, kept.label.record)
+      }
 
-  if found is :whole(kept) and await packing.unpack(kept.packed) is some(snapshot) {
-    return (snapshot, kept.label.record)
-  }
-
-  toasts.show("No. {number} is unreadable.", kind: :error)
-  if edit @slots is some(slots) {
-    for edit slot in slots {
-      if slot.number == number { slot.label = none }
+      @spoiled.add(number)
+      toasts.show("No. {number} is unreadable.", kind: :error)
     }
+    :damaged => toasts.show("No. {number} is unreadable.", kind: :error)
+    :out_of_reach => toasts.show("The browser couldn't fetch No. {number}.", kind: :error)
   }
 
+  refresh()
   none
 }
 

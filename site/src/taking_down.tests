@@ -120,4 +120,8 @@ test "damage that's only found on taking a tile down leaves the firing and Undo 
   tab.press("escape")
   expect weights(tab) == own and tab.is_visible("Switch off")
   expect ["Undo", "Undo"].map(it => weight_after(tab, it)) == [own[3], 0]
+
+  // It stays marked when the rack is read again.
+  _ = keep(tab)
+  expect choices(tab, 1) == 1 and choices(tab, 2) == 3
 }
