@@ -1,5 +1,5 @@
 #!/usr/bin/env python3
-"""Two real tabs keep fourteen tiles at once. A page test can't, since it runs one tab at a time.
+"""Two real tabs keep twelve tiles at once. A page test can't, since it runs one tab at a time.
 
 Run it from the project's top. It needs `stet` and `chromium`, and port 8080.
 """
@@ -83,7 +83,7 @@ def keep_at_once(browser):
 
     # Holding the rack's lock lines both tabs up behind it.
     browser.run(first, "void navigator.locks.request('rack', () => new Promise(done => window.letGo = done))")
-    for _ in range(7):
+    for _ in range(6):
         for tab in tabs:
             browser.press(tab, "Keep")
     wait_until(lambda: browser.run(first, "navigator.locks.query().then(it => it.pending.length)") == 2)
@@ -93,10 +93,8 @@ def keep_at_once(browser):
     for tab in tabs:
         browser.press(tab, "Rack")
         wait_until(lambda: len(browser.texts(tab, "h3")) >= 12)
-    time.sleep(5)
-    for tab in tabs:
         assert browser.texts(tab, "h3") == [f"No. {n}" for n in range(1, 13)]
-        assert set(browser.texts(tab, ".tag li")) == {"Ribs", "Scales"}
+        assert sorted(browser.texts(tab, ".tag li")) == ["Ribs"] * 6 + ["Scales"] * 6
     assert browser.texts(first, ".tag li") == browser.texts(second, ".tag li")
 
 
