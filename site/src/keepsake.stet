@@ -24,6 +24,8 @@ pub fn seal(keepsake: Keepsake) -> List<u8> {
 }
 
 pub fn unseal(file: [u8]) -> Keepsake? {
+  claim is_intact(file) or result is none
+
   if not is_intact(file) { return none }
   bytes.try_decode<Keepsake>(file[checksum_size..])
 }
