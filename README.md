@@ -8,6 +8,7 @@ carving, and drips on the shelf. Cool it slowly with Zinc Frost in the mix, and 
     stet run     # serves it at http://127.0.0.1:8080, for a browser that has WebGPU
     stet prove   # proves the claims
     stet test    # runs the tests, which takes some minutes, since they fire whole tiles in software
+    slow/two_tabs.py   # keeps tiles in two real tabs at once, which the tests can't
 
 ## What you can do
 
@@ -46,8 +47,8 @@ carving, and drips on the shelf. Cool it slowly with Zinc Frost in the mix, and 
 - **Take down** gives you a copy of a kept tile, as one step, just like a new tile. If it has been
   fired, the graph gets the last curve that the kiln followed for it, and *Yours* is left alone.
 - **Compare** stands a kept tile beside yours, cold and out of the brush's reach. Pointing or *Look*
-  reads either one, and the weights are always your own tile's. Pressing *Compare* again, removing
-  that tile or *Show me* ends it.
+  reads either one, and the weights are always your own tile's. Pressing *Compare* again, the cross
+  by its number, removing that tile or *Show me* ends it.
 - **Use the keys.** Tab to the picture or the graph. The arrows move the brush or the pen, and holding
   Space presses it down. The readings follow the brush.
 
@@ -55,9 +56,16 @@ carving, and drips on the shelf. Cool it slowly with Zinc Frost in the mix, and 
 
 - **Only the rack is saved.** A reload loses the tile that you're working on and its steps, without
   warning. So does a browser that takes its GPU away, as it may after a sleep.
-- **The rack holds twelve,** which all of a browser's tabs share. No number is used twice.
+- **The rack holds twelve,** counting any that are unreadable. No number is used twice, though one
+  may be skipped if a tab is closed in the middle of a Keep. A tile isn't kept until the page says so.
+- **The rack is in this browser alone,** whose tabs all share it. A tile takes up to about 2 MB.
+  Clearing the site's data erases the rack and starts its numbers again, and so may closing a
+  private window, or a browser that's short of space. There's no way to export it.
 - **A kept tile that's damaged can't be mended.** It's marked as unreadable, and can only be removed.
-- **A near miss of the tile may count as a step,** and so end what Redo could bring back.
+- **Without a GPU, the rack can only be looked through and removed from.** A tile fires exactly as
+  its original would on the same GPU and driver. Another may round the physics differently.
+- **A near miss of the tile may count as a step,** and so end what Redo could bring back. It only
+  counts as a coat if the brush's ragged rim comes within a cell or two of leaving glaze.
 
 ## Its rules
 
@@ -73,8 +81,8 @@ the same code that runs on the GPU, for every tick and at the temperature that t
   That's apart from what crystals take and give back, and from rounding of at most 1/250 of a coat.
 - **Glaze goes only to a neighbor,** and never from one end of the shelf to the other. A molten cell
   gives each side the share that it's asked for, up to a quarter, as far as there's room.
-- **Glaze stays out of thin air.** A tile starts bare, and no stroke or tick puts anything outside
-  the tile, its drips and the shelf.
+- **Glaze stays out of thin air.** A new tile is bare, and one that's taken down has nothing outside
+  the tile, its drips and the shelf. No stroke or tick puts anything there.
 - **A cell melts according to its current mixture.** It's molten just when the kiln is at least as hot
   as the melting point of the glaze that it has now.
 - **An unmelted cell passes nothing along.** It gives nothing to a neighbor, and ends the tick with at
@@ -92,13 +100,30 @@ add up exactly to *In all*, and that the crystals never weigh more than that. Th
 row of cells, and each figure is within a tenth of a gram of what its rows come to. Weighing a row,
 and printing the figures, are only tested.
 
+These are **proved** of the rack. All the rules above hold of any tile, so of one that's taken down.
+
+- **A kept tile comes back as it was.** The copy that's taken off the GPU has every cell, finish and
+  crystal that the tile has, its bytes read back as the same copy, and the tile that's made from it
+  has all of them again. The stored file reads back with the same label and contents. Compressing
+  it, which the browser does, and passing it from one of those steps to the next are only tested.
+- **A stored file in which any one byte has changed is refused.** One that's cut short is only
+  tested, and wider damage could pass its checksum about once in four billion times.
+- **Only Keep and Remove write to storage.** The potter's show, and the loop that carries out
+  strokes, firings and Undo, never touch it. That Remove asks first, and that each of the two changes
+  just its own tile, is only tested.
+- **A new number is one past the highest that's found in storage,** and there's none just when twelve
+  tiles are found. That the last number outlasts its tile, and that tabs take turns, is only tested.
+- **A coat adds one to its own jar's count,** at the end of the record. A firing's name doesn't
+  outlast a change of the curve that the kiln is following. The rest of a label is only tested.
+
 The proofs stop at the floats and at the page. They don't say what the physics asks for, how thick a
 coat the brush asks for, or that the page passes on each drag and each tick. So physics that asked
 for nothing would pass them. Nor do they cover the finish, which is whether glaze is drawn as powder
 or as glass, or that the kiln follows its curve. The proofs take the formula for a melting point,
 the recipes and the layout as given. The browser, its driver and the compiler are trusted. Each cell
 keeps its melting point, and wherever the compiler can't show that this matches its glaze, it's
-**checked at run time** as the cell is made.
+**checked at run time** as the cell is made. That and the rule about thin air are also checked of
+each tile that's read from the rack, which is unreadable if it breaks either.
 
 The rest is **only tested**, including these rules.
 
@@ -110,6 +135,8 @@ The rest is **only tested**, including these rules.
   bristle marks. It's heavier only by its extra width.
 - **Undo and then Redo give back the same tile,** with every ingredient where it was. The prover
   can't check extra/undo's history when it holds tiles, so tests compare them cell by cell.
+- **A tile that's taken down fires as its original did,** with every crystal in the same place.
+- **A tile that's being compared takes no glaze, and stays cold.**
 - **Looking never changes the tile,** and never makes a step.
 - **Only melting makes glass.** The brush dulls just the cells that it adds to.
 - **A crystal draws on its neighbors.** Most of it comes from the glaze that it covers, and the glaze
@@ -137,10 +164,16 @@ It's all in site/src.
 | The rules | mixture, glazes, cell, rules and ledger, and then curve and kiln |
 | The physics | tile, which uses layout, carving, brush, film, flow and crystals |
 | The picture | picture, which uses maps, optics, light, room, face, frost and drips |
-| The page's state | studio, which uses bench and assay, and potter with its designs |
-| The views | app, stage, tiles, jars, firing, graph and readings, with hand for the keys |
+| The page's state | studio, which uses bench, record and assay, and potter with its designs |
+| The rack | rack, which uses cupboard, keepsake, packing and snapshot |
+| The views | app, stage, tiles, jars, firing, graph, readings and gallery, with hand for the keys |
 
-The page uses Stet's look, icons, tooltips, shortcuts and undo. It leaves out extra/zoomable and
-extra/gestures, since a drag here is a brush stroke and not a pan. The curves are buttons and not
-tabs, since they share one graph. The reading isn't a popup from widgets/floating, since one beside
-the mark would hide part of the tile.
+The saved types are recorded in saved/, by `stet accept`.
+
+The page uses Stet's look, icons, tooltips, shortcuts, dialog, toasts and undo. It leaves out
+extra/zoomable and extra/gestures, since a drag here is a brush stroke and not a pan. The curves are
+buttons and not tabs, since they share one graph. The reading isn't a popup from widgets/floating,
+since one beside the mark would hide part of the tile. The rack isn't an extra/data_table or an
+extra/sortable, since it's pictures in a fixed order, and it doesn't use `storage.records`, which
+shows a change before it's stored. The compared tiles aren't in extra/panes, since they have to stay
+the same size.
