@@ -19,7 +19,7 @@ aside { display: flex; flex-direction: column; gap: 11px; padding: 10px 20px; ov
 aside section { display: grid; gap: 6px; }
 aside header { display: flex; align-items: center; justify-content: space-between; }
 h1 { margin: 0; font-size: 22px; font-weight: 500; }
-h2 { margin: 0; font: 600 11px var(--font-sans); letter-spacing: 0.09em; text-transform: uppercase; color: var(--muted-foreground); }
+aside h2 { margin: 0; font: 600 11px var(--font-sans); letter-spacing: 0.09em; text-transform: uppercase; color: var(--muted-foreground); }
 .note { min-height: 2.8em; margin: 0; font-size: 13px; line-height: 1.4; color: var(--muted-foreground); }
 .note b { color: var(--primary-text); }
 .note strong { color: var(--foreground); }
@@ -105,7 +105,7 @@ aside:has(.looking) > section :is(button, input, .pad) { scroll-margin-bottom: 1
 /* Each kept tile is shown on its shelf, above a paper label. */
 dialog.rack { display: flex; flex-direction: column; gap: 0; width: fit-content; min-width: min(420px, 100vw); max-width: calc(100vw - 48px); max-height: calc(100dvh - 32px); padding: 0; overflow: hidden; background: #1b1511; }
 .rack > header { display: flex; align-items: center; gap: 12px; margin: 0; padding: 12px 14px 10px 22px; }
-.rack h2 { flex: none; font: 500 22px var(--font-heading); letter-spacing: 0; text-transform: none; color: var(--foreground); }
+.rack h2 { flex: none; margin: 0; font: 500 22px var(--font-heading); }
 .rack > header p { flex: 1; margin: 0; color: var(--muted-foreground); }
 .shelves { display: grid; grid-template-columns: repeat(auto-fit, 224px); justify-content: center; align-items: start; gap: 24px 18px; max-width: 1010px; margin: 0; padding: 4px 22px 24px; overflow-y: auto; outline: none; }
 .shelves[aria-busy="true"], .shelves[aria-busy="true"] button { cursor: progress; }
