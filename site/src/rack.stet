@@ -20,7 +20,12 @@ pub live is_fetching = bring_out.running
 
 live other_tabs = storage.watch("rack/tile/", on.outside_change: refresh())
 
-task load { refresh() }
+// This lets the page start first. A test's browser also gives other random numbers, and so other
+// tiles, on some runs of a page that opens its storage as it loads.
+task load {
+  await sleep(100ms)
+  refresh()
+}
 
 pub action refresh() {
   restart if running
