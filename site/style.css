@@ -96,11 +96,11 @@ aside:has(.looking) > section :is(button, input, .pad) { scroll-margin-bottom: 1
 .crystals { margin: 0; font-size: 13px; color: var(--muted-foreground); }
 .crystals strong { font-weight: 400; font-variant-numeric: tabular-nums; color: var(--foreground); }
 
-/* A notice is clear of the controls, and the brush works through it. */
+/* A notice is clear of the controls and goes by itself, and the brush works through it. */
 .toasts { --toasts-inset: 4px auto auto 4px; }
 .toasts, .toast { pointer-events: none; }
-.toast { width: fit-content; padding-block: 4px; }
-.toast button { pointer-events: auto; }
+.toast { width: fit-content; padding: 8px 14px; }
+.toast-dismiss { display: none; }
 
 /* Each kept tile is shown on its shelf, above a paper label. */
 dialog.rack { display: flex; flex-direction: column; gap: 0; width: fit-content; min-width: min(420px, 100vw); max-width: calc(100vw - 48px); max-height: calc(100dvh - 32px); padding: 0; overflow: hidden; background: #1b1511; }

@@ -173,9 +173,7 @@ pub fn keep(tab: BrowserTab) -> Text {
   last_notice(tab)
 }
 
-pub fn last_notice(tab: BrowserTab) -> Text {
-  (tab.texts(css(".toast")).first() else "").replace(" ×", "")
-}
+pub fn last_notice(tab: BrowserTab) -> Text { tab.texts(css(".toast")).first() else "" }
 
 pub fn open_rack(tab: BrowserTab) {
   tab.click(css(".open-rack"))

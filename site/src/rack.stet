@@ -70,7 +70,7 @@ fn announce(outcome: Outcome) {
     :not_stored => toasts.show(
       "This tile wasn't kept, since the browser couldn't store it.",
       kind: :error,
-      duration: 15s,
+      duration: 10s,
     )
   }
 }
