@@ -26,20 +26,26 @@ carving, and drips on the shelf. Cool it slowly with Zinc Frost in the mix, and 
   shows the spot that's being read, and stays when the finger lifts or the pointer leaves. The
   reading stays in sight below *Fire*, clear of the picture. Choosing *Look* in mid-stroke ends the
   stroke. A jar or *Show me* goes back to the brush.
-- **Undo** (Ctrl+Z) takes back a stroke, a new tile or a whole firing, up to eight times. So you can
-  try the same coats on another curve. A firing includes what was brushed on while it lasted. A tile
-  that's taken out in mid-firing, by a new tile or *Show me*, is kept as it stood. It comes back
+- **Turn** stands your tile on its head, whenever the kiln is cold, so the next firing sends its runs
+  back. Its carving, coats, runs and crystals go with it, and the pegs, the shelf, the light, the mark
+  and a tile that's being compared stay put. Its threads snap off and land on the shelf below, so no
+  weight changes, and nothing hangs from its foot until it's fired again. It's one step, and ends a
+  stroke that's under way. A new tile is always the right way up, and a kept one stays as it stood.
+- **Undo** (Ctrl+Z) takes back a stroke, a turn, a new tile or a whole firing, up to eight times. So
+  you can try the same coats on another curve. A firing includes what was brushed on while it lasted.
+  A tile that's taken out in mid-firing, by a new tile or *Show me*, is kept as it stood. It comes back
   cold and still, as if quenched, and one more Undo gives it as it was before the firing. Undo in
   mid-stroke ends the stroke. A drag that stays clear of the tile isn't a step, and a held key
   acts once.
 - **Redo** (Ctrl+Shift+Z) brings back what Undo took, latest first, so you can flip between a tile
   before and after its firing. A firing isn't run again, and one that was undone midway comes back
-  quenched. A stroke that gets to the tile, a new tile, a firing or a show ends what it could bring
-  back. It never offers a design that the potter cleared away.
+  quenched. A stroke that gets to the tile, a turn, a new tile, a firing or a show ends what it could
+  bring back. It never offers a design that the potter cleared away.
 - **Keep** puts a copy of your tile on the rack, fired or not, whenever the kiln is cold. It isn't a
   step, and doesn't end Redo. *Rack* shows the kept tiles, oldest first. *Remove* asks first, and
   leaves your own tile alone.
-- **Read a label.** It gives the tile's weights, its carving, and each coat and firing in order. A
+- **Read a label.** It gives the tile's weights, its carving, and each coat, turn and firing in order.
+  Coats from one jar that come in a row are counted, and so are turns, as in "Turned ×2". A
   firing has the hottest that the kiln really got. It's "Own curve" if the graph showed anything but
   one ready-made curve while the kiln was following it, and "cut short" if it was switched off, or
   quenched before it was cold. Coats that were begun while it lasted come after it. The record
