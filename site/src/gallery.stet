@@ -110,6 +110,7 @@ view Tag(name: Str, label: Label) {
           match entry {
             :coats(glaze, _) => <span class="swatch" style.background-color={glaze.swatch}></span>
             :firing(_) => <Icon name={icons.flame}/>
+            :turns(_) => <Icon name={icons.refresh_cw}/>
           }
           {entry.words()}
         </li>

@@ -13,7 +13,7 @@ pub data Firing {
   is_cut_short: Bool = true,
 }
 
-pub type Entry = coats(Glaze, count: Int) | firing(Firing)
+pub type Entry = coats(Glaze, count: Int) | firing(Firing) | turns(count: Int)
 
 pub type Record { pub readonly entries: List<Entry> = [] }
 
@@ -39,6 +39,14 @@ pub fn Record.add_coat(edit self, glaze: Glaze) {
     @entries[@entries.size - 1] = :coats(glaze, count + 1)
   } else {
     @entries.push(:coats(glaze, 1))
+  }
+}
+
+pub fn Record.add_turn(edit self) {
+  if @entries.last() is some(:turns(count)) {
+    @entries[@entries.size - 1] = :turns(count + 1)
+  } else {
+    @entries.push(:turns(1))
   }
 }
 
@@ -76,6 +84,8 @@ pub fn Entry.words(self) -> Text {
   match self {
     :coats(glaze, 1) => glaze.label
     :coats(glaze, count) => "{glaze.label} ×{count}"
+    :turns(1) => "Turned"
+    :turns(count) => "Turned ×{count}"
     :firing(firing) => {
       name = firing.preset?.label else "Own curve"
       "{name} to {firing.peak}°" + if firing.is_cut_short { ", cut short" } else { "" }

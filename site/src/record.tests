@@ -22,6 +22,20 @@ test "coats in a row from one jar are counted, and no others" {
   expect record.last_curve() is none
 }
 
+test "turns in a row are counted, and part the coats on either side of them" {
+  var record = Record()
+  record.add_turn()
+  record.add_coat(:cobalt)
+  for _ in 0..3 { record.add_turn() }
+  record.add_coat(:cobalt)
+  var kiln = light(edit record, Preset.quick.curve())
+  run(edit record, edit kiln, Preset.quick.curve())
+  record.add_turn()
+  expect words(record)
+    == ["Turned", "Deep Cobalt", "Turned ×3", "Deep Cobalt", "Quick to 1235°", "Turned"]
+  expect record.last_curve() == Preset.quick.curve()
+}
+
 test "a whole firing on a ready-made curve has that curve's name and peak" {
   var record = Record()
   for preset in Preset.all {
