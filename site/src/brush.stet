@@ -1,7 +1,7 @@
 // The brush, which leaves one coat for each stroke, ridged by its bristles.
 import gpu
 import shading { Vec2, noise, random, saturate, smoothstep, vec2 }
-import ./carving { Carving }
+import ./carving { Relief }
 import ./glazes { Glaze, Recipe }
 import ./layout { cell_count, center_of, columns, tile_foot, tile_left, tile_right }
 import ./mixture { Ingredient, Mixture }
@@ -72,7 +72,7 @@ pub fn Brush.new() -> Brush {
 
 // Fills `coats` with what the dab leaves. A stroke only tops up its own coat, so it's the same
 // however slowly the pointer moves.
-pub fn Brush.touch(edit self, dab: Dab, carving: Carving) {
+pub fn Brush.touch(edit self, dab: Dab, relief: Relief) {
   claim @tops_up(old self, dab)
 
   is_new = @stroke != dab.stroke
@@ -84,7 +84,7 @@ pub fn Brush.touch(edit self, dab: Dab, carving: Carving) {
   })
 
   @marks.each((k, edit mark) => {
-    batches = @traces.items()[k].batches(center_of(k % columns, k / columns), dab, carving)
+    batches = @traces.items()[k].batches(center_of(k % columns, k / columns), dab, relief)
     mark = Mark { batches, grain: grain_of(random(k +% Int(dab.stroke) *% 100_003)) }
   })
 
@@ -139,13 +139,13 @@ fn Trace.extend(edit self, at: Vec2, dab: Dab, drag: Drag) {
   @is_combed = true
 }
 
-fn Trace.batches(self, at: Vec2, dab: Dab, carving: Carving) -> Batches {
+fn Trace.batches(self, at: Vec2, dab: Dab, relief: Relief) -> Batches {
   if @inside <= untouched { return 0 }
   load = noise(at * 0.045 + vec2(dab.seed(), 0))
   depth = smoothstep(untouched, 2, @inside + @ridge - 1) * (0.66 + @ridge * 0.34 + load * 0.4)
 
   // Wet glaze gathers in the grooves.
-  batches = depth * (1 + carving.hollow(at) * 0.7) * batches_per_coat
+  batches = depth * (1 + relief.hollow(at) * 0.7) * batches_per_coat
   i32(batches.round().to_int_clamped(0, most_batches))
 }
 

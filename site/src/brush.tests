@@ -8,7 +8,7 @@ fn stroke_through(points: [Vec2], radius: F32 = 22) -> List<Mixture> {
     (from, to) = (points[max(n - 1, 0)], points[min(n, points.size - 1)])
     bristles.touch(
       Dab { glaze: :tenmoku, stroke: 1, from, to, radius, is_held: n < points.size },
-      :plain,
+      Relief { carving: :plain },
     )
     for k, coat in bristles.coats.items() {
       if coat == mixture.nothing { continue }
@@ -98,7 +98,7 @@ type Radius = Int where 4 <= it <= 48
 
 fn leaves_glaze(dab: Dab) -> Bool {
   var bristles = Brush()
-  bristles.touch(dab, :lattice)
+  bristles.touch(dab, Relief { carving: :lattice })
   bristles.coats.items().any(coat => coat != mixture.nothing)
 }
 

@@ -13,7 +13,7 @@ pub table Carving | label: Str {
 // The deepest cut, in coats.
 pub const deepest: F32 = 1.3
 
-// How far the clay is cut away at this point, from 0 to 1.
+// How far the clay is cut away at this point of a tile that's the right way up, from 0 to 1.
 pub fn Carving.hollow(self, at: Vec2) -> F32 {
   from_middle = at - vec2(layout.columns, layout.tile_foot) / 2
   to_groove = match self {
@@ -31,8 +31,15 @@ pub fn Carving.hollow(self, at: Vec2) -> F32 {
   smoothstep(4.2, 0, to_groove) * smoothstep(layout.tile_foot - 3, layout.tile_foot - 12, at.y)
 }
 
+// A carving as it now stands.
+pub data Relief { carving: Carving, is_upside_down: Bool = false }
+
+pub fn Relief.hollow(self, at: Vec2) -> F32 {
+  @carving.hollow(if @is_upside_down { layout.opposite(at) } else { at })
+}
+
 // How fast the clay rises toward the viewer, to the right and downward.
-pub fn Carving.slope(self, at: Vec2) -> Vec2 {
+pub fn Relief.slope(self, at: Vec2) -> Vec2 {
   beside = vec2(@hollow(at + vec2(0.25, 0)), @hollow(at + vec2(0, 0.25)))
   (beside - @hollow(at)) * (deepest * -4)
 }

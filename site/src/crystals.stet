@@ -28,6 +28,11 @@ pub fn Bloom.lead(self, at: Vec2) -> F32 {
   if @radius == 0 { -2 } else { @radius - (at - @center).length() }
 }
 
+// The same bloom on a tile that has had half a turn.
+pub fn Bloom.turned(self) -> Bloom {
+  if @radius == 0 { self } else { Bloom { ..self, center: layout.opposite(@center) } }
+}
+
 pub fn can_grow(cell: Cell, temperature: Degrees) -> Bool {
   coolest <= temperature <= warmest and cell.is_molten(temperature)
 }

@@ -15,12 +15,12 @@ pub fn color_at(at: Vec2, tile: Tile, maps: Maps, light: Light) -> Rgb {
   cover = smoothstep(0.08, mix(0.5, 0.2, glaze.fused), glaze.depth + (grit - 0.5) * 0.06)
   glass =
     frost.add_crystals(body_color(glaze, at) * crazing(glaze, at, light), glaze, at, tile, light)
-  color = clay_color(glaze, grit).mix(glass, cover) * (1 - tile.carving.hollow(at) * 0.22)
+  color = clay_color(glaze, grit).mix(glass, cover) * (1 - tile.relief().hollow(at) * 0.22)
 
   // Powder is rough and dull. Glass is smooth, and less of its light comes from its surface.
   shine = cover * glaze.fused.powi(2)
   roughness = (vec2(grit, noise(at * 1.9 + 9)) - 0.5) * (0.22 * (1 - shine))
-  slope = glaze.slope * 0.8 + tile.carving.slope(at) * 1.15 + edge_slope(at) + roughness
+  slope = glaze.slope * 0.8 + tile.relief().slope(at) * 1.15 + edge_slope(at) + roughness
   light.on(color, normal_of(slope * (1 - shine * 0.4)))
     + light.reflection(normal_of(slope + ripples(at)), at) * shine
     + light.radiance(glaze.depth) * shine

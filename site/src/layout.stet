@@ -41,6 +41,9 @@ pub fn index_of(x: Int, y: Int) -> Size { y.clamp(0, rows - 1) * columns + x.cla
 
 pub fn center_of(x: Int, y: Int) -> Vec2 { vec2(F32(x) + 0.5, F32(y) + 0.5) }
 
+// Where half a turn of the tile takes a point.
+pub fn opposite(at: Vec2) -> Vec2 { vec2(tile_left + tile_right, tile_foot) - at }
+
 // How far the bottom of the shelf's sag runs, to each side of the middle.
 const flat_reach = 78
 

@@ -15,6 +15,7 @@ pub data Snapshot {
   blooms: List<Bloom>,
   grain: F32,
   ticks: u32,
+  is_upside_down: Bool = false,
 } where cells.size == films.size == blooms.size == cell_count and is_grounded(cells)
 
 pub Snapshot is Bytes

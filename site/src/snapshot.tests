@@ -31,7 +31,7 @@ test "a tile that's made again from its bytes is the same, and goes on firing in
   expect await again.snapshot() == later and later.blooms != kept.blooms
 }
 
-// The same fields, with nothing to stop them from being wrong.
+// The fields that the first kept tiles had, with nothing to stop them from being wrong.
 data Forgery {
   carving: Carving = :plain,
   cells: List<Cell> = List.filled(cell_count, Cell(mixture.nothing)),
@@ -49,6 +49,13 @@ fn is_accepted_with(cell: Cell, x: Int, y: Int) -> Bool {
   var forgery = Forgery {}
   forgery.cells[index_of(x, y)] = cell
   is_accepted(forgery)
+}
+
+test "one that was kept before tiles could be turned is the right way up" {
+  set_time_limit(2m)
+  kept =
+    Snapshot.from_bytes(bytes.encode(Forgery { carving: :scales })) else panic("it was refused")
+  expect kept.carving == :scales and not kept.is_upside_down
 }
 
 test "one that has glaze or crystal in thin air, or lacks some cells, is refused" {

@@ -3,7 +3,7 @@ import gpu
 import graphics { Grid }
 import shading { random }
 import ./brush { Brush, Dab }
-import ./carving { Carving }
+import ./carving { Carving, Relief }
 import ./cell { Cell }
 import ./crystals { Bloom }
 import ./curve { Curve }
@@ -18,6 +18,7 @@ import ./snapshot { Snapshot }
 
 pub type Tile {
   pub readonly carving: Carving,
+  is_upside_down: Bool = false,
   pub readonly ledger: Ledger,
   pub readonly films: Grid<Film>,
   pub readonly blooms: Grid<Bloom>,
@@ -56,6 +57,7 @@ pub fn Tile.of(snapshot: Snapshot) -> Tile {
   blooms.cells = gpu.Buffer.of(snapshot.blooms)
   Tile {
     carving: snapshot.carving,
+    is_upside_down: snapshot.is_upside_down,
     ledger: Ledger.of(snapshot.cells),
     films,
     blooms,
@@ -72,6 +74,7 @@ pub fn Tile.snapshot(self) -> Snapshot {
 
   Snapshot {
     carving: @carving,
+    is_upside_down: @is_upside_down,
     cells: await @ledger.cells.read(),
     films: await @films.cells.read(),
     blooms: await @blooms.cells.read(),
@@ -85,9 +88,14 @@ pub spec fn Tile.matches(self, snapshot: Snapshot) -> Bool {
     and identical(@films.cells.items(), snapshot.films[..])
     and identical(@blooms.cells.items(), snapshot.blooms[..])
     and identical((@carving, @grain, @ticks), (snapshot.carving, snapshot.grain, snapshot.ticks))
+    and @is_upside_down == snapshot.is_upside_down
 }
 
 pub spec fn Tile.cells(self) -> [Cell] { @ledger.cells.items() }
+
+pub fn Tile.relief(self) -> Relief {
+  Relief { carving: @carving, is_upside_down: @is_upside_down }
+}
 
 pub fn Tile.cell_at(self, x: Int, y: Int) -> Cell { @ledger.cells.items()[layout.index_of(x, y)] }
 
@@ -104,7 +112,7 @@ pub fn Tile.paint(edit self, edit bristles: Brush, dab: Dab) {
     }
   }
 
-  bristles.touch(dab, @carving)
+  bristles.touch(dab, @relief())
   @films.cells.each(
     (k, edit layer) => layer.cover(@ledger.cells.items()[k], bristles.coats.items()[k])
   )
