@@ -70,6 +70,8 @@ carving, and drips on the shelf. Cool it slowly with Zinc Frost in the mix, and 
 - **A kept tile that's damaged can't be mended.** It's marked as unreadable, and can only be removed.
 - **Without a GPU, the rack can only be looked through and removed from.** A tile fires exactly as
   its original would on the same GPU and driver. Another may round the physics differently.
+- **The shelf holds about 100 g.** Once a puddle has filled it to the rim, which takes a flooded tile
+  and several firings, a turn leaves hanging whatever there's no room for.
 - **A near miss of the tile may count as a step,** and so end what Redo could bring back. It only
   counts as a coat if the brush's ragged rim comes within a cell or two of leaving glaze.
 

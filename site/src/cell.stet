@@ -50,6 +50,14 @@ pub fn Cell.coated(self, coat: Mixture) -> Cell {
   Cell(glaze, crystal: @crystal)
 }
 
+pub fn Cell.is_bare(self) -> Bool { @glaze == mixture.nothing and @crystal == 0 }
+
+// It has less than 1/32 of its room left, for one of its ingredients or for crystal.
+pub fn Cell.is_nearly_full(self) -> Bool {
+  brim = capacity - capacity / 32
+  @crystal > brim or @glaze.any(amount => amount > brim)
+}
+
 // A share of a cell's glaze is counted in parts of `whole`.
 pub const whole_bits = 14
 pub const whole = 1 << whole_bits
@@ -113,6 +121,29 @@ fn share_that_fits(from: Mixture, to: Mixture, asked: Share) -> Share {
 
   share
 }
+
+// Both cells, once `from` has given `to` as large a share of its glaze and crystal as will fit. One
+// that's nearly full gets none, since the rounding of many small shares would unmix what's left.
+pub fn poured(from: Cell, to: Cell) -> (Cell, Cell) {
+  if to.is_nearly_full() { return (from, to) }
+  var share = share_with_room(from.crystal, to.crystal)
+  for i in 0..ingredient_count { share = min(share, share_with_room(from.glaze[i], to.glaze[i])) }
+
+  var left = from.glaze, filled = to.glaze
+  for i in 0..ingredient_count {
+    moved = part_of(from.glaze[i], share)
+    (left[i], filled[i]) = (from.glaze[i] - moved, to.glaze[i] + moved)
+  }
+
+  crystal = part_of(from.crystal, share)
+  (Cell(left, crystal: from.crystal - crystal), Cell(filled, crystal: to.crystal + crystal))
+}
+
+fn share_with_room(amount: Amount, held: Amount) -> Int {
+  if amount <= capacity - held { whole } else { Int(capacity - held) * whole / amount }
+}
+
+fn part_of(amount: Amount, share: Int) -> Amount { i32(amount * share / whole) }
 
 // Turns glaze into up to `units` of crystal, or dissolves crystal if that's negative.
 pub fn Cell.crystallized(self, units: i32, temperature: Degrees) -> Cell {

@@ -56,6 +56,13 @@ pub fn Film.cover(edit self, cell: Cell, coat: Mixture) {
   (@depth, @fused, @travel) = (depth, @fused * bare, @travel * bare)
 }
 
+// Some of a snapped thread has landed on the cell, and that's glass.
+pub fn Film.catch_thread(edit self, before: Cell, after: Cell) {
+  @depth = depth_of(after)
+  @solid = crystal_depth(after) / max(@depth, 0.01)
+  @fused = mix(1, @fused, depth_of(before) / @depth)
+}
+
 // How far the layer slides in a tick, in cells. As with any film on a wall, twice the depth runs
 // four times as fast. A crystal holds it back.
 pub fn Film.speed(self) -> F32 {

@@ -33,6 +33,8 @@ pub fn zone_of(x: Int, y: Int) -> Zone {
 
 // Cells are numbered in rows from the top.
 pub const cell_count = columns * rows
+pub const gap_start = tile_foot * columns
+pub const shelf_start = shelf_row * columns
 pub type Index = Int where 0 <= it < cell_count
 
 pub fn is_thin_air(k: Index) -> Bool { zone_of(k % columns, k / columns) == :nowhere }
@@ -55,6 +57,11 @@ pub fn shelf_height(at: Vec2) -> F32 {
   waves = 0.885 + sin(at.x * 0.09) * 0.08 + sin(at.x * 0.21) * 0.035
   to_rim = vec2(along, (at.y - shelf_row) / ((rows - shelf_row - 1) * waves)).length()
   to_rim.powi(3) * 0.5 / max(1 - to_rim, 0.001)
+}
+
+// Whether a cell is in the sag, where a puddle can lie. The shelf is 500 coats high at the rim.
+pub fn is_inside_rim(k: Index) -> Bool {
+  k >= shelf_start and shelf_height(center_of(k % columns, k / columns)) < 500
 }
 
 // The shelf is seen from a low angle, so its rows look this tall. They count outward from the line

@@ -1,20 +1,30 @@
 // Stands a tile on its head. It's done to a snapshot, off the GPU, where a proof can follow floats.
-import ./layout { columns, tile_foot }
+import ./crystals { Bloom }
+import ./film { Film }
+import ./layout { cell_count, gap_start, shelf_start }
 import ./snapshot { Snapshot }
-
-// The tile is in the middle of its rows, so half a turn just reverses the order of their cells.
-const face_size = tile_foot * columns
+import ./threads
 
 pub fn turned(before: Snapshot) -> Snapshot {
-  cells = with_face_reversed(before.cells)
-  films = with_face_reversed(before.films)
+  var cells = with_face_reversed(before.cells), films = with_face_reversed(before.films)
   var blooms = with_face_reversed(before.blooms)
-  for k in 0..face_size { blooms[k] = blooms[k].turned() }
+  for k in 0..gap_start { blooms[k] = blooms[k].turned() }
+
+  threads.snap_off(edit cells)
+  for k in gap_start..shelf_start {
+    if cells[k].is_bare() { (films[k], blooms[k]) = (Film {}, Bloom {}) }
+  }
+
+  for k in shelf_start..cell_count {
+    if cells[k] != before.cells[k] { films[k].catch_thread(before.cells[k], cells[k]) }
+  }
+
   Snapshot { ..before, is_upside_down: not before.is_upside_down, cells, films, blooms }
 }
 
+// The tile is in the middle of its rows, so half a turn just reverses the order of their cells.
 fn with_face_reversed<T: Copy>(all: [T]) -> List<T> {
-  var items = all[..face_size].reversed()
-  items.extend(all[face_size..])
+  var items = all[..gap_start].reversed()
+  items.extend(all[gap_start..])
   items
 }
