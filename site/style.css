@@ -27,8 +27,9 @@ aside h2 { margin: 0; font: 600 11px var(--font-sans); letter-spacing: 0.09em; t
 .tiles { --gap: 4px; flex-wrap: nowrap; }
 .tiles button { flex: auto; padding-inline: 4px; }
 
+.turn { margin-inline: auto 4px; }
 .open-rack .badge { padding: 0 6px; line-height: 16px; }
-.look, .open-rack { margin-block: -6px -4px; min-height: 24px; height: 24px; }
+.look, .turn, .open-rack { margin-block: -6px -4px; min-height: 24px; height: 24px; }
 :is(.look, .shelves button)[aria-pressed="true"] { background: var(--muted); color: var(--primary-text); box-shadow: inset 0 0 0 1px var(--primary); }
 .jars { display: grid; grid-template-columns: repeat(4, 1fr); gap: 2px; margin-inline: -6px; }
 .jar { display: grid; justify-items: center; gap: 1px; padding: 6px 0 4px; border-radius: 8px; font-size: 12px; line-height: 1.25; white-space: nowrap; }
@@ -135,6 +136,6 @@ dialog.rack { display: flex; flex-direction: column; gap: 0; width: fit-content;
   .shelves .row button { min-width: 40px; height: 40px; }
   main { grid-template: min(116vw, 62dvh) minmax(0, 1fr) / minmax(0, 1fr); }
   aside { border-left: 0; }
-  .look, .open-rack { height: 32px; margin-block: 0; }
+  .look, .turn, .open-rack { height: 32px; margin-block: 0; }
   .caption { inset: auto 0 0; padding: 3px 8px; font-size: 11.5px; line-height: 1.25; background: #000a; }
 }

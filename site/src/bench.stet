@@ -22,6 +22,7 @@ pub type Job =
   | light(Curve)
   | replace_tile(Carving, seed: u32)
   | take_down(Snapshot, Record)
+  | turn
   | set_aside
   | remember
   | undo
@@ -44,12 +45,14 @@ pub fn Bench.new() -> Bench {
   }
 }
 
+// Only a turn waits.
 pub fn Bench.carry_out(edit self, job: Job) {
   match job {
     :paint(dab) => @paint(dab)
     :light(plan) => @piece.record.add_firing(plan)
     :replace_tile(carving, seed) => @swap_for(Piece { tile: Tile(carving: carving, seed: seed) })
     :take_down(snapshot, record) => @swap_for(Piece { tile: Tile.of(snapshot), record })
+    :turn => await @turn()
     :set_aside => @copies.push(@piece)
     :remember => @history.record(@piece)
     :undo => @history.undo(edit @piece)
@@ -58,6 +61,12 @@ pub fn Bench.carry_out(edit self, job: Job) {
 }
 
 fn Bench.swap_for(edit self, take next: Piece) { @history.record(replace(edit @piece, next)) }
+
+fn Bench.turn(edit self) {
+  var next = Piece { tile: await @piece.tile.turned(), record: @piece.record }
+  next.record.add_turn()
+  @swap_for(next)
+}
 
 // A stroke is a coat once it gets to the tile, and another if its jar is changed on the way.
 fn Bench.paint(edit self, dab: Dab) {

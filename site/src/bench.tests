@@ -59,6 +59,27 @@ test "Undo and Redo give back each tile with every ingredient where it was" {
   }
 }
 
+test "Undo after a turn gives back the threads, the shelf and the record, and Redo the turned tile" {
+  set_time_limit(20m)
+  var bench = Bench(), kiln = Kiln()
+  bench.carry_out(:replace_tile(:scales, 7))
+  for glaze in [Glaze.cobalt, :frost, :clear] { brush_on(edit bench, glaze) }
+  hottest = Curve.through([(1, 1320), (48, 1320)])
+  bench.carry_out(:light(hottest))
+  kiln.light()
+  for _ in 0..400 { bench.advance(edit kiln, hottest) }
+  (before, record) = (await bench.piece.tile.snapshot(), bench.piece.record)
+  expect before.cells[layout.gap_start..layout.shelf_start].any(cell => not cell.is_bare())
+
+  bench.carry_out(:turn)
+  after = await bench.piece.tile.snapshot()
+  expect after.is_upside_down and words(bench).last() == "Turned"
+  bench.carry_out(:undo)
+  expect await bench.piece.tile.snapshot() == before and bench.piece.record == record
+  bench.carry_out(:redo)
+  expect await bench.piece.tile.snapshot() == after and words(bench).last() == "Turned"
+}
+
 fn words(bench: Bench) -> List<Text> { bench.piece.record.entries.map(entry => entry.words()) }
 
 test "the record follows Undo and Redo, and a new tile has none" {

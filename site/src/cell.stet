@@ -127,7 +127,9 @@ fn share_that_fits(from: Mixture, to: Mixture, asked: Share) -> Share {
 pub fn poured(from: Cell, to: Cell) -> (Cell, Cell) {
   if to.is_nearly_full() { return (from, to) }
   var share = share_with_room(from.crystal, to.crystal)
-  for i in 0..ingredient_count { share = min(share, share_with_room(from.glaze[i], to.glaze[i])) }
+  for i in 0..ingredient_count {
+    share = min(share, share_with_room(from.glaze[i], to.glaze[i]))
+  }
 
   var left = from.glaze, filled = to.glaze
   for i in 0..ingredient_count {

@@ -51,7 +51,7 @@ pub view Actions() {
       </button>
     }
     <button
-      data-tip="Take back a stroke, a new tile or a whole firing"
+      data-tip="Take back a stroke, a turn, a new tile or a whole firing"
       disabled={not studio.can_undo}
       on.click={studio.undo()}
     >
@@ -66,7 +66,7 @@ pub view Actions() {
     </button>
     <button
       data-tip="Put a copy of this tile on the rack"
-      disabled={not studio.can_keep}
+      disabled={not studio.can_lift}
       on.click={rack.keep()}
     >
       <Icon name={icons.bookmark}/>"Keep"

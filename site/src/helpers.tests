@@ -120,6 +120,17 @@ pub fn reading(tab: BrowserTab) -> Text {
   tab.texts(css(".sample p, .parts li")).join(" ")
 }
 
+pub const cobalt_reading =
+  "Solid. This mixture melts at 1143°. 66% silica 4% boron 14% soda 11% clay 5% cobalt"
+
+pub const no_glaze = "Point at some glaze to see its mixture."
+
+// The place is in pixels of the picture.
+pub fn reading_at(tab: BrowserTab, x: F64, y: F64) -> Text {
+  tab.point_at(css("canvas"), x, y)
+  reading(tab)
+}
+
 pub data Appearance { readings: List<Text>, colors: List<TestColor> }
 
 // The readings and the picture in a laptop's window, from the middle of the tile down to the shelf.
@@ -216,6 +227,19 @@ pub fn label(tab: BrowserTab, number: Int) -> List<Text> { on_rack(tab, "{card(n
 
 pub fn numbers(tab: BrowserTab) -> List<Int> {
   on_rack(tab, "h3").map(name => name.replace("No. ", "").to_int() else panic("not a number"))
+}
+
+// ## Turning
+
+// A short stroke at the top left, in a laptop's window.
+pub fn dash(tab: BrowserTab, jar: Str) {
+  tab.click(jar)
+  drag_pixels(tab, (180.0, 130.0), (300.0, 130.0))
+}
+
+pub fn turn(tab: BrowserTab) {
+  tab.click("Turn")
+  wait(100ms)
 }
 
 // ## The shelf

@@ -2,14 +2,11 @@
 import test_tabs { BrowserTab, css, wait }
 import ./glazes { Glaze }
 import ./helpers {
-  color_at, expect_all_in_sight, is_within, drag, drag_pixels, fire_fast, hold_key, look,
-  open_studio, point_at, reading, weights,
+  cobalt_reading, color_at, expect_all_in_sight, is_within, drag, drag_pixels, fire_fast, hold_key,
+  look, open_studio, point_at, reading, weights,
 }
 
 with test_tabs
-
-const cobalt_reading =
-  "Solid. This mixture melts at 1143°. 66% silica 4% boron 14% soda 11% clay 5% cobalt"
 
 fn weight(tab: BrowserTab) -> F64 { weights(tab)[3] }
 

@@ -50,7 +50,7 @@ pub fn close() {
 
 // The copy is of the tile as it is now, however long the earlier ones take to store.
 pub fn keep() {
-  if not studio.can_keep { return }
+  if not studio.can_lift { return }
   studio.ask_for_copy()
   store_copy()
 }

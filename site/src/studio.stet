@@ -50,7 +50,9 @@ var compared: Compared? = none
 
 pub live compared_number = @compared?.number
 pub live is_cold = @kiln.stage == :idle
-pub live can_keep = @is_cold and @has_gpu == true
+
+// Whether the tile can be picked up, to keep it or to turn it.
+pub live can_lift = @is_cold and @has_gpu == true
 
 var screen: HTMLCanvasElement? = none
 var kept_screen: HTMLCanvasElement? = none
@@ -83,6 +85,12 @@ pub fn take_down(take snapshot: Snapshot, take record: Record) {
   take_out()
   if record.last_curve() is some(last) { choose_curve(last) }
   @jobs.push(:take_down(snapshot, record))
+}
+
+pub fn turn() {
+  if not @can_lift { return }
+  take_out()
+  @jobs.push(:turn)
 }
 
 // The tile is about to be swapped for another, which ends its firing and its stroke.
@@ -234,8 +242,15 @@ task play {
   var last_frame = await Window.next_frame(), ticks_due = 0.0
   loop {
     now = await Window.next_frame()
-    for job in replace(edit @jobs, []) { bench.carry_out(job) }
-    for piece in bench.take_copies() { pack(piece) }
+
+    // More jobs may come while a turn waits. They're all done before the kiln moves on, so one
+    // that's lit meanwhile is still cold when the turn ends.
+    while not @jobs.is_empty() {
+      job = @jobs.remove(0)
+      await bench.carry_out(job)
+      for piece in bench.take_copies() { pack(piece) }
+    }
+
     (@can_undo, @can_redo) = (bench.can_undo(), bench.can_redo())
 
     // A hidden tab gets no frames, so the gap is limited.

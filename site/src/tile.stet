@@ -15,6 +15,7 @@ import ./ledger { Ledger, Plan }
 import ./mixture { Degrees }
 import ./rules
 import ./snapshot { Snapshot }
+import ./turning
 
 pub type Tile {
   pub readonly carving: Carving,
@@ -82,6 +83,9 @@ pub fn Tile.snapshot(self) -> Snapshot {
     ticks: @ticks,
   }
 }
+
+// The tile on its head, with its threads snapped off. It waits for the GPU.
+pub fn Tile.turned(self) -> Tile { Tile.of(turning.turned(await @snapshot())) }
 
 pub spec fn Tile.matches(self, snapshot: Snapshot) -> Bool {
   identical(@cells(), snapshot.cells[..])

@@ -1,4 +1,4 @@
-// The controls for starting a new tile, or opening the rack of kept ones.
+// The controls for starting a new tile, turning it, or opening the rack of kept ones.
 import icons { Icon }
 import ./carving { Carving }
 import ./rack
@@ -8,6 +8,14 @@ pub view Tiles() {
   <section aria-label="Tiles">
     <header>
       <h2>"Take a new tile"</h2>
+      <button
+        class="small turn"
+        data-tip="Stand your tile on its head"
+        disabled={not studio.can_lift}
+        on.click={studio.turn()}
+      >
+        <Icon name={icons.refresh_cw}/>"Turn"
+      </button>
       <button
         class="small open-rack"
         aria-haspopup="dialog"

@@ -11,8 +11,6 @@ import ./layout { center_of, columns, index_of, shelf_row, tile_foot, tile_left,
 import ./tile { Tile }
 import ./mixture
 
-fn turn(tile: Tile) -> Tile { Tile.of(turned(await tile.snapshot())) }
-
 fn brush_band(edit tile: Tile, jars: [Glaze], y: F32, from: F32 = 4, to: F32 = 236) {
   var bristles = Brush()
   for stroke, glaze in jars {
@@ -32,7 +30,7 @@ test "each spot gets the glaze, finish and crystal of the opposite one, and two 
   hold(edit tile, 1200, 80)
   hold(edit tile, 1070, 520)
   brush_band(edit tile, [:garnet], 200, to: 60)
-  after = await turn(tile)
+  after = await tile.turned()
 
   var in_crystals = 0
   for y in 0..tile_foot {
@@ -58,7 +56,7 @@ test "the carving that's drawn and brushed on a turned tile is the one that glaz
   set_time_limit(5m)
   carving = each(Carving.ribs, :scales, :ripples, :lattice)
   upright = Tile(carving: carving)
-  after = await turn(upright)
+  after = await upright.turned()
   for y in 0..tile_foot {
     for x in tile_left..tile_right {
       expect after.relief().hollow(center_of(x, y)) == after.films.at(x, y).hollow
