@@ -24,13 +24,13 @@ pub fn add_puddles(behind: Rgb, at: Vec2, tile: Tile, maps: Maps, light: Light) 
   (behind * stain).mix(color, smoothstep(0.18, 0.32, glaze.depth))
 }
 
-pub fn add_threads(behind: Rgb, at: Vec2, maps: Maps, light: Light) -> Rgb {
+pub fn add_threads(behind: Rgb, at: Vec2, tile: Tile, maps: Maps, light: Light) -> Rgb {
   if not (tile_foot - 4 < at.y < shelf_row + 3 and tile_left < at.x < tile_right) { return behind }
-  distance = outline(at, maps)
+  distance = outline(at, tile, maps)
   if distance > 1 { return behind }
 
   // The glass is round, so it turns away from the viewer toward its outline.
-  outward = vec2(outline(at + vec2(0.2, 0), maps), outline(at + vec2(0, 0.2), maps)) - distance
+  outward = vec2(outline(at + vec2(0.2, 0), tile, maps), outline(at + vec2(0, 0.2), tile, maps)) - distance
   normal = normal_of(outward * (-9 * smoothstep(-2.2, 0.2, distance).powi(2)))
   thread = maps.at(vec2(at.x, (at.y - 3).clamp(tile_foot + 0.5, shelf_row - 2)))
   in_thread = smoothstep(tile_foot, tile_foot + 6, at.y) * smoothstep(0.5, 1, thread.depth)
@@ -43,8 +43,8 @@ pub fn add_threads(behind: Rgb, at: Vec2, maps: Maps, light: Light) -> Rgb {
 fn plain_color(glaze: Sample) -> Rgb { face.body_color(Sample { ..glaze, travel: 0 }, Vec2.zero()) }
 
 // The distance to the hanging glass, which is negative inside it.
-fn outline(at: Vec2, maps: Maps) -> F32 {
-  bead = at.y - tile_foot - sag(at.x, maps.depth_at(vec2(at.x, tile_foot - 1.5)))
+fn outline(at: Vec2, tile: Tile, maps: Maps) -> F32 {
+  bead = at.y - tile_foot - sag(at.x, maps.depth_at(vec2(at.x, tile_foot - 1.5)) * tile.overhang)
 
   // A thread is a string of balls, each as large as the glaze in its row.
   var thread: F32 = 9
@@ -81,7 +81,7 @@ pub fn cell_in_front(at: Vec2, tile: Tile) -> (Int, Int) {
       }
     }
 
-    if at.y - tile_foot < sag(at.x, tile.depth_at(x, tile_foot - 2)) + 1.5 {
+    if at.y - tile_foot < sag(at.x, tile.depth_at(x, tile_foot - 2) * tile.overhang) + 1.5 {
       return (x, tile_foot - 1)
     }
   }

@@ -56,7 +56,7 @@ fn color_at(at: Vec2, tile: Tile, maps: Maps, light: Light) -> Rgb {
     color = color.mix(face.color_at(at, tile, maps, light), on_tile)
   }
 
-  drips.add_threads(color, at, maps, light)
+  drips.add_threads(color, at, tile, maps, light)
 }
 
 // Bright colors fade gently to white.

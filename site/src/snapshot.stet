@@ -16,6 +16,7 @@ pub data Snapshot {
   grain: F32,
   ticks: u32,
   is_upside_down: Bool = false,
+  overhang: F32 = 1,
 } where cells.size == films.size == blooms.size == cell_count and is_grounded(cells)
 
 pub Snapshot is Bytes

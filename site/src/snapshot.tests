@@ -55,7 +55,7 @@ test "one that was kept before tiles could be turned is the right way up" {
   set_time_limit(2m)
   kept =
     Snapshot.from_bytes(bytes.encode(Forgery { carving: :scales })) else panic("it was refused")
-  expect kept.carving == :scales and not kept.is_upside_down
+  expect kept.carving == :scales and not kept.is_upside_down and kept.overhang == 1
 }
 
 test "one that has glaze or crystal in thin air, or lacks some cells, is refused" {

@@ -17,9 +17,14 @@ import ./rules
 import ./snapshot { Snapshot }
 import ./turning
 
+// A turn takes the bead off the tile's foot, and it's back after this many ticks of heat.
+const ticks_to_sag: F32 = 120
+
+// `overhang` is how much of that bead is drawn, from 0 to 1.
 pub type Tile {
   pub readonly carving: Carving,
   is_upside_down: Bool = false,
+  pub readonly overhang: F32 = 1,
   pub readonly ledger: Ledger,
   pub readonly films: Grid<Film>,
   pub readonly blooms: Grid<Bloom>,
@@ -59,6 +64,7 @@ pub fn Tile.of(snapshot: Snapshot) -> Tile {
   Tile {
     carving: snapshot.carving,
     is_upside_down: snapshot.is_upside_down,
+    overhang: snapshot.overhang,
     ledger: Ledger.of(snapshot.cells),
     films,
     blooms,
@@ -76,6 +82,7 @@ pub fn Tile.snapshot(self) -> Snapshot {
   Snapshot {
     carving: @carving,
     is_upside_down: @is_upside_down,
+    overhang: @overhang,
     cells: await @ledger.cells.read(),
     films: await @films.cells.read(),
     blooms: await @blooms.cells.read(),
@@ -92,7 +99,7 @@ pub spec fn Tile.matches(self, snapshot: Snapshot) -> Bool {
     and identical(@films.cells.items(), snapshot.films[..])
     and identical(@blooms.cells.items(), snapshot.blooms[..])
     and identical((@carving, @grain, @ticks), (snapshot.carving, snapshot.grain, snapshot.ticks))
-    and @is_upside_down == snapshot.is_upside_down
+    and identical((@is_upside_down, @overhang), (snapshot.is_upside_down, snapshot.overhang))
 }
 
 pub spec fn Tile.cells(self) -> [Cell] { @ledger.cells.items() }
@@ -143,6 +150,7 @@ pub fn Tile.fire(edit self, temperature: Degrees) {
   claim ledger.follows(@plans.items(), (old self).cells(), @cells(), temperature)
 
   @ticks = @ticks +% 1
+  @overhang = min(@overhang + 1 / ticks_to_sag, 1)
   @films.cells.each((k, edit layer) => layer.heat(@ledger.cells.items()[k], temperature))
   @plans.each((k, edit plan) => {
     plan = flow.plan(@films, k % columns, k / columns, @grain)

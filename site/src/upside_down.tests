@@ -1,8 +1,9 @@
 // Turn, as a person uses it. In a laptop's window, the pixel opposite (x, y) is (720 - x, 572 - y).
 import test_tabs { BrowserTab, TestColor, css, open_tab, wait }
 import ./helpers {
-  cobalt_reading, compare, dash, drag_pixels, hold_key, keep, label, look, no_glaze, open_laptop,
-  open_page, open_studio, point_at, reading, reading_at, turn, weights,
+  cobalt_reading, compare, cool, dash, drag_pixels, fire_fast, hold_key, keep, label, look,
+  no_glaze, open_laptop, open_page, open_studio, point_at, reading, reading_at, stroke, turn,
+  weights,
 }
 
 with test_tabs
@@ -42,6 +43,30 @@ test "a dash goes to the bottom right, and Undo or another turn brings it back" 
   expect corners(tab) == (no_glaze, cobalt_reading) and colors(tab) == after
   turn(tab)
   expect corners(tab) == (cobalt_reading, no_glaze) and colors(tab) == before
+}
+
+// How many spots just under the foot have a reading, and how many are drawn as blue glass.
+fn under_the_foot(tab: BrowserTab) -> (Int, Int) {
+  across = List.filled_by(12, n => 200.0 + F64(n) * 27.0)
+  read = across.count(x => reading_at(tab, x, 529.0) != no_glaze)
+  tab.point_at(css("canvas"), 20.0, 20.0)
+  look(tab)
+  (read, across.count(x => is_blue(tab.color_at(css("canvas"), x, 529.0))))
+}
+
+test "nothing hangs from a tile whose thick edge is turned back down, until it's fired again" {
+  set_time_limit(30m)
+  tab = open_laptop()
+  for _ in 0..6 { stroke(tab, "Deep Cobalt", 520.0) }
+  expect under_the_foot(tab) == (12, 12)
+  turn(tab)
+  turn(tab)
+  expect under_the_foot(tab) == (0, 0)
+
+  fire_fast(tab)
+  wait(1800ms)
+  cool(tab)
+  expect under_the_foot(tab) == (12, 12)
 }
 
 test "Turn is disabled until the kiln is cold, and ends Redo" {
