@@ -2,7 +2,7 @@
 // shares them.
 import test_tabs { BrowserTab, becomes_true, css, wait }
 import ./helpers {
-  appearance, card, compare, keep, label, last_notice, numbers, on_rack, open_rack,
+  appearance, card, compare, keep, keep_with_picture, label, numbers, on_rack, open_rack,
   open_with_three_coats, reading, remove, take_down, weights,
 }
 import ./keepsake
@@ -10,14 +10,6 @@ import ./keepsake
 with test_tabs
 
 fn is_about(grams: F64, expected: F64) -> Bool { (grams - expected).abs() < 0.45 }
-
-fn keep_with_picture(tab: BrowserTab) -> Text {
-  tab.set_gpu_drawing(true)
-  tab.click("Keep")
-  tab.set_gpu_drawing(false)
-  wait(300ms)
-  last_notice(tab)
-}
 
 // How many spots of a small picture are blue glass on the shelf, and how many are pale crystal on
 // the tile's lower half.

@@ -30,7 +30,8 @@ pub fn add_threads(behind: Rgb, at: Vec2, tile: Tile, maps: Maps, light: Light) 
   if distance > 1 { return behind }
 
   // The glass is round, so it turns away from the viewer toward its outline.
-  outward = vec2(outline(at + vec2(0.2, 0), tile, maps), outline(at + vec2(0, 0.2), tile, maps)) - distance
+  outward =
+    vec2(outline(at + vec2(0.2, 0), tile, maps), outline(at + vec2(0, 0.2), tile, maps)) - distance
   normal = normal_of(outward * (-9 * smoothstep(-2.2, 0.2, distance).powi(2)))
   thread = maps.at(vec2(at.x, (at.y - 3).clamp(tile_foot + 0.5, shelf_row - 2)))
   in_thread = smoothstep(tile_foot, tile_foot + 6, at.y) * smoothstep(0.5, 1, thread.depth)

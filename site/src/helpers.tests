@@ -184,6 +184,14 @@ pub fn keep(tab: BrowserTab) -> Text {
   last_notice(tab)
 }
 
+pub fn keep_with_picture(tab: BrowserTab) -> Text {
+  tab.set_gpu_drawing(true)
+  tab.click("Keep")
+  tab.set_gpu_drawing(false)
+  wait(300ms)
+  last_notice(tab)
+}
+
 pub fn last_notice(tab: BrowserTab) -> Text { tab.texts(css(".toast")).first() else "" }
 
 pub fn open_rack(tab: BrowserTab) {

@@ -19,7 +19,14 @@ pub fn turned(before: Snapshot) -> Snapshot {
     if cells[k] != before.cells[k] { films[k].catch_thread(before.cells[k], cells[k]) }
   }
 
-  Snapshot { ..before, is_upside_down: not before.is_upside_down, overhang: 0, cells, films, blooms }
+  Snapshot {
+    ..before,
+    is_upside_down: not before.is_upside_down,
+    overhang: 0,
+    cells,
+    films,
+    blooms,
+  }
 }
 
 // The tile is in the middle of its rows, so half a turn just reverses the order of their cells.
