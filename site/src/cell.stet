@@ -125,6 +125,15 @@ fn share_that_fits(from: Mixture, to: Mixture, asked: Share) -> Share {
 // Both cells, once `from` has given `to` as large a share of its glaze and crystal as will fit. One
 // that's nearly full gets none, since the rounding of many small shares would unmix what's left.
 pub fn poured(from: Cell, to: Cell) -> (Cell, Cell) {
+  claim every i in 0..ingredient_count {
+    result.0.glaze[i] + result.1.glaze[i] == from.glaze[i] + to.glaze[i]
+      and result.1.glaze[i] >= to.glaze[i]
+  }
+
+  claim result.0.crystal + result.1.crystal == from.crystal + to.crystal
+  claim result.1.crystal >= to.crystal
+  claim result.0.is_bare() or result.1.is_nearly_full()
+
   if to.is_nearly_full() { return (from, to) }
   var share = share_with_room(from.crystal, to.crystal)
   for i in 0..ingredient_count {

@@ -42,7 +42,17 @@ pub fn Record.add_coat(edit self, glaze: Glaze) {
   }
 }
 
+spec fn turns_in(entries: [Entry]) -> Int {
+  entries.sum(entry => if entry is :turns(count) { count } else { 0 })
+}
+
 pub fn Record.add_turn(edit self) {
+  claim turns_in(@entries) == turns_in(old @entries) + 1
+  claim @entries.last() is some(:turns(_))
+  claim every i, entry in old @entries {
+    @entries[i] == entry or (i == @entries.size - 1 and entry is :turns(_))
+  }
+
   if @entries.last() is some(:turns(count)) {
     @entries[@entries.size - 1] = :turns(count + 1)
   } else {

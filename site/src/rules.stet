@@ -136,3 +136,37 @@ pub spec fn stayed_molten(before: Cell, after: Cell, temperature: Degrees) -> Bo
     }
   }
 }
+
+// ## Snapped threads land on the shelf
+
+// Whether the tile's face is as it was, and no glaze or crystal has gone anywhere but from a thread
+// to the shelf's sag.
+pub spec fn only_falls(before: [Cell], after: [Cell]) -> Bool {
+  before.size == after.size == cell_count
+    and conserves(before, after)
+    and every k in 0..cell_count {
+      if layout.is_inside_rim(k) {
+        has_all_of(after[k], before[k])
+      } else if layout.zone_of(k % columns, k / columns) == :drip {
+        has_all_of(before[k], after[k])
+      } else {
+        identical(after[k], before[k])
+      }
+    }
+}
+
+pub spec fn has_all_of(cell: Cell, other: Cell) -> Bool {
+  cell.crystal >= other.crystal
+    and every i in 0..ingredient_count { cell.glaze[i] >= other.glaze[i] }
+}
+
+pub spec fn has_threads(cells: [Cell]) -> Bool {
+  cells.size == cell_count
+    and any k in layout.gap_start..layout.shelf_start { not cells[k].is_bare() }
+}
+
+pub spec fn fills_the_shelf(cells: [Cell]) -> Bool {
+  cells.size == cell_count and every k in 0..cell_count {
+    if layout.is_inside_rim(k) { cells[k].is_nearly_full() }
+  }
+}

@@ -70,6 +70,9 @@ var needs_step = false
 // Only `play` has the bench, so everything else leaves it these to do.
 var jobs: List<Job> = []
 
+// The kiln may be lit while a turn is waiting, but it mustn't begin to heat.
+tested claim if @jobs.any(job => job is :turn) { @kiln.temperature == room_temperature }
+
 pub fn show_on(canvas: HTMLCanvasElement, side: Side) {
   if side == :own { @screen = canvas } else { @kept_screen = canvas }
 }
@@ -88,6 +91,8 @@ pub fn take_down(take snapshot: Snapshot, take record: Record) {
 }
 
 pub fn turn() {
+  claim old @kiln.stage == :idle or identical((@jobs, @kiln), (old @jobs, old @kiln))
+
   if not @can_lift { return }
   take_out()
   @jobs.push(:turn)

@@ -92,7 +92,11 @@ pub fn Tile.snapshot(self) -> Snapshot {
 }
 
 // The tile on its head, with its threads snapped off. It waits for the GPU.
-pub fn Tile.turned(self) -> Tile { Tile.of(turning.turned(await @snapshot())) }
+pub fn Tile.turned(self) -> Tile {
+  claim any before: Snapshot { @matches(before) and result.matches(turning.turned(before)) }
+
+  Tile.of(turning.turned(await @snapshot()))
+}
 
 pub spec fn Tile.matches(self, snapshot: Snapshot) -> Bool {
   identical(@cells(), snapshot.cells[..])
