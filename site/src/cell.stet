@@ -122,8 +122,7 @@ fn share_that_fits(from: Mixture, to: Mixture, asked: Share) -> Share {
   share
 }
 
-// Both cells, once `from` has given `to` as large a share of its glaze and crystal as will fit. One
-// that's nearly full gets none, since the rounding of many small shares would unmix what's left.
+// Both cells, once `from` has given `to` as large a share of its glaze and crystal as will fit.
 pub fn poured(from: Cell, to: Cell) -> (Cell, Cell) {
   claim every i in 0..ingredient_count {
     result.0.glaze[i] + result.1.glaze[i] == from.glaze[i] + to.glaze[i]
@@ -134,7 +133,6 @@ pub fn poured(from: Cell, to: Cell) -> (Cell, Cell) {
   claim result.1.crystal >= to.crystal
   claim result.0.is_bare() or result.1.is_nearly_full()
 
-  if to.is_nearly_full() { return (from, to) }
   var share = share_with_room(from.crystal, to.crystal)
   for i in 0..ingredient_count {
     share = min(share, share_with_room(from.glaze[i], to.glaze[i]))

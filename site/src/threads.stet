@@ -77,6 +77,8 @@ fn pour(edit cells: [Cell], from: Index, to: Index) {
   claim rules.only_falls(old cells, cells)
   claim cells[from].is_bare() or cells[to].is_nearly_full()
 
+  // The rounding of many tiny shares would unmix what's left.
+  if cells[to].is_nearly_full() { return }
   (cells[from], cells[to]) = cell.poured(cells[from], cells[to])
 }
 
