@@ -71,7 +71,8 @@ carving, and drips on the shelf. Cool it slowly with Zinc Frost in the mix, and 
 - **Without a GPU, the rack can only be looked through and removed from.** A tile fires exactly as
   its original would on the same GPU and driver. Another may round the physics differently.
 - **The shelf holds about 100 g.** Once a puddle has filled it to the rim, which takes a flooded tile
-  and several firings, a turn leaves hanging whatever there's no room for.
+  and several firings, a turn leaves hanging whatever there's no room for. No glaze may be lost, and
+  the puddle has to stay rounded.
 - **A near miss of the tile may count as a step,** and so end what Redo could bring back. It only
   counts as a coat if the brush's ragged rim comes within a cell or two of leaving glaze.
 
@@ -108,6 +109,20 @@ add up exactly to *In all*, and that the crystals never weigh more than that. Th
 row of cells, and each figure is within a tenth of a gram of what its rows come to. Weighing a row,
 and printing the figures, are only tested.
 
+These are **proved** of a turn.
+
+- **Each spot of the face gets exactly the mixture, finish and crystal of the opposite spot.** That
+  a crystal's disc is then drawn in the right place, and that the carving that's drawn and brushed
+  is the one that glaze pools in, is only tested.
+- **Every ingredient is conserved,** and no cell of the shelf loses any.
+- **No thread is left,** unless every cell inside the shelf's rim is within 1/32 of full, of one
+  ingredient or of crystal. Where the threads land, that they stay mixed, and that no bead is drawn
+  under the foot are only tested.
+- **Pressing Turn does nothing while the kiln is firing or cooling.** A turn takes a moment. That
+  it's over before a kiln that's lit in that moment begins to heat is only tested.
+- **A turn adds one to the record's count of turns,** at its end. That the page passes each press on
+  to the tile and its record is only tested.
+
 These are **proved** of the rack. All the rules above hold of any tile, so of one that's taken down.
 
 - **A kept tile comes back as it was.** The copy that's taken off the GPU has every cell, finish and
@@ -141,8 +156,9 @@ The rest is **only tested**, including these rules.
   is too loose to promise it.
 - **Each stroke is one coat.** A slow or wobbly one is as thick as a straight one, and keeps its
   bristle marks. It's heavier only by its extra width.
-- **Undo and then Redo give back the same tile,** with every ingredient where it was. The prover
-  can't check extra/undo's history when it holds tiles, so tests compare them cell by cell.
+- **Undo and then Redo give back the same tile,** with every ingredient where it was, and Undo
+  after a turn gives back its threads and its shelf too. The prover can't check extra/undo's history
+  when it holds tiles, so tests compare them cell by cell.
 - **A tile that's taken down fires as its original did,** with every crystal in the same place.
 - **A tile that's being compared takes no glaze, and stays cold.**
 - **Looking never changes the tile,** and never makes a step.
@@ -161,7 +177,9 @@ a real GPU.
 
 The picture takes some liberties. A real kiln's glare would hide every color. The finest streaks and
 needles are drawn by noise, where the glaze has run or crystallized. Each row of the shelf is drawn
-twice, in front of the drips and behind them, and its sag isn't drawn.
+twice, in front of the drips and behind them, and its sag isn't drawn. The fine noise doesn't turn
+with the tile. The bead along the foot is glaze that's still on the face, so a turn only stops
+drawing it. Each carving fades out near one edge, which is the top once it's turned.
 
 ## The code
 
@@ -171,6 +189,7 @@ It's all in site/src.
 |-|-|
 | The rules | mixture, glazes, cell, rules and ledger, and then curve and kiln |
 | The physics | tile, which uses layout, carving, brush, film, flow and crystals |
+| Turning | turning, which uses threads |
 | The picture | picture, which uses maps, optics, light, room, face, frost and drips |
 | The page's state | studio, which uses bench, record and assay, and potter with its designs |
 | The rack | rack, which uses cupboard, keepsake, packing and snapshot |

@@ -1,5 +1,6 @@
-// The glaze in every cell of the tile and the shelf. Other modules say how they'd like it to move,
-// in floats if they please, but only this one moves it. So its rules hold whatever they ask for.
+// The glaze in every cell of the tile and the shelf. Other modules say how they'd like it to flow,
+// in floats if they please, but only this one moves it in the kiln. So its rules hold whatever they
+// ask for.
 import gpu
 import ./cell { Cell, crystal_recipe, is_share_of, parcel, whole }
 import ./layout { Index, cell_count, columns, is_thin_air, rows }

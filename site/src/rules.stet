@@ -1,5 +1,6 @@
-// What a tick in the kiln may do to the glaze. These only compare the cells before it with the
-// cells after it, and know nothing of how glaze is moved. The ledger and the tile claim them.
+// What a tick in the kiln, or a turn, may do to the glaze. These only compare the cells before it
+// with the cells after it, and know nothing of how glaze is moved. The code that moves it claims
+// them.
 import ./cell { Cell, crystal_recipe }
 import ./layout { cell_count, columns, rows }
 import ./mixture { Degrees, Limit, Mixture, ingredient_count }
