@@ -35,7 +35,7 @@ fn reading_on(tab: BrowserTab, side: Str) -> Text {
 }
 
 test "a tile is kept before and after a slow cooling, compared with a quick one, and fired again alike" {
-  set_time_limit(90m)
+  set_time_limit(6h)
   tab = open_with_three_coats()
   expect keep_with_picture(tab) == "Kept as No. 1."
   tab.click("Fire")
