@@ -80,14 +80,16 @@ carving, and drips on the shelf. Cool it slowly with Zinc Frost in the mix, and 
 
 Each cell holds eleven ingredients, in whole numbers. The physics uses floats, but it only *asks* for
 glaze to move. The ledger moves it, and keeps these rules whatever it's asked. They're **proved**, of
-the same code that runs on the GPU, for every tick and at the temperature that the kiln then shows.
+the same code that runs on the GPU. A tick is one step of a firing, at the temperature that the kiln
+then shows.
 
 - **Every ingredient is conserved.** A tick in the kiln leaves the total of each one exactly as it
   was, counting the tile, the drips, the shelf and the crystals.
-- **A tick only mixes.** Glaze moves as the same share of every ingredient, each to within a unit.
-  If a neighbor is short of room for one ingredient, the rest wait with it. So if no cell had more
-  than some whole percentage of an ingredient, none has more after the tick, and likewise for less.
-  That's apart from what crystals take and give back, and from rounding of at most 1/250 of a coat.
+- **A tick only mixes.** Glaze takes the same share of every ingredient with it, and if there's no
+  room for one, the rest wait too. So if no cell had over 68% silica, say, none has after the tick,
+  and likewise for a lower limit. That's apart from what crystals take and give back, and from
+  rounding of at most 1/250 of a coat in each tick. In a mere trace of glaze, that rounding can
+  change the whole mixture.
 - **Glaze goes only to a neighbor,** and never from one end of the shelf to the other. A molten cell
   gives each side the share that it's asked for, up to a quarter, as far as there's room.
 - **Glaze stays out of thin air.** A new tile is bare, and one that's taken down has nothing outside
@@ -99,61 +101,64 @@ the same code that runs on the GPU, for every tick and at the temperature that t
 - **Crystals are made of the glaze.** Each unit takes two of zinc and one of silica from its cell's
   glaze, and gives them back when it dissolves. Neither happens unless the cell is molten, both
   before and after that tick's trade with its neighbors.
-- **The brush only adds, and only on the tile.** A cell gets the jar's exact recipe, but for 0.8 to
-  2.8 times its coarse iron and rutile, or gets nothing if it's full. A stroke only tops up its own
-  coat, so however long it lingers, it leaves at most 2.4 coats' worth of the recipe in a cell.
+- **The brush only adds, and only on the tile.** A cell gets the jar's exact recipe, except that iron
+  and rutile are coarse, and vary from 0.8 to 2.8 times their share. A full cell gets nothing.
+  However long a stroke lingers, it leaves at most 2.4 coats in a cell.
 - **Every firing ends cold,** even if its curve is redrawn or it's lit again along the way.
 
 It's also proved that a percentage is rounded to the nearest point, that *On the tile* and *Dripped*
 add up exactly to *In all*, and that the crystals never weigh more than that. The GPU weighs each
 row of cells, and each figure is within a tenth of a gram of what its rows come to. Weighing a row,
-and printing the figures, are only tested.
+finding the cell under the pointer, and printing the figures are only tested.
 
 These are **proved** of a turn.
 
 - **Each spot of the face gets exactly the mixture, finish and crystal of the opposite spot.** That
-  a crystal's disc is then drawn in the right place, and that the carving that's drawn and brushed
-  is the one that glaze pools in, is only tested.
+  a crystal's disc keeps its size and moves with it, and that the carving is drawn the new way up,
+  are only tested.
 - **Every ingredient is conserved,** and no cell of the shelf loses any.
-- **No thread is left,** unless every cell inside the shelf's rim is within 1/32 of full, of one
-  ingredient or of crystal. Where the threads land, that they stay mixed, and that no bead is drawn
-  under the foot are only tested.
+- **No thread is left, unless the shelf is all but full.** How much the shelf holds, where the threads
+  land, that they stay mixed, and that no bead is drawn under the foot are only tested.
 - **Pressing Turn does nothing while the kiln is firing or cooling.** A turn takes a moment. That
   it's over before a kiln that's lit in that moment begins to heat is only tested.
-- **A turn adds one to the record's count of turns,** at its end. That the page passes each press on
-  to the tile and its record is only tested.
+- **A turn adds one to the label's count of turns,** at the end of the label.
 
 These are **proved** of the rack. All the rules above hold of any tile, so of one that's taken down.
 
-- **A kept tile comes back as it was.** The copy that's taken off the GPU has every cell, finish and
-  crystal that the tile has, its bytes read back as the same copy, and the tile that's made from it
-  has all of them again. The stored file reads back with the same label and contents. Compressing
-  it, which the browser does, and passing it from one of those steps to the next are only tested.
+- **A kept tile comes back as it was,** with its label and every cell, finish and crystal. That's
+  proved of each step: copying it off the GPU, turning it into a file, reading that, and putting it
+  back. The browser's compressing and storing, and joining those steps up, are only tested.
 - **A stored file in which any one byte has changed is refused.** One that's cut short is only
   tested, and wider damage could pass its checksum about once in four billion times.
 - **Only Keep and Remove write to storage.** The potter's show, and the loop that carries out
   strokes, firings and Undo, never touch it. That Remove asks first, and that each of the two changes
   just its own tile, is only tested.
-- **A new number is one past the highest that's found in storage,** and there's none just when twelve
-  tiles are found. That the last number outlasts its tile, and that tabs take turns, is only tested.
-- **A coat adds one to its own jar's count,** at the end of the record. A firing's name doesn't
-  outlast a change of the curve that the kiln is following. The rest of a label is only tested.
+- **A tile's number is one past the highest that's found in storage,** and the rack counts as full
+  just when twelve tiles are found. That a removed tile's number isn't used again, and that two tabs
+  never take the same number or the last place, are only tested.
+- **A coat adds one to its own jar's count,** at the end of the label. A firing becomes "Own curve"
+  if its curve is changed while the kiln is following it. Which strokes count as coats, and the rest
+  of a label, are only tested.
 
 The proofs stop at the floats and at the page. They don't say what the physics asks for, how thick a
-coat the brush asks for, or that the page passes on each drag and each tick. So physics that asked
-for nothing would pass them. Nor do they cover the finish, which is whether glaze is drawn as powder
-or as glass, or that the kiln follows its curve. The proofs take the formula for a melting point,
-the recipes and the layout as given. The browser, its driver and the compiler are trusted. Each cell
-keeps its melting point, and wherever the compiler can't show that this matches its glaze, it's
-**checked at run time** as the cell is made. That and the rule about thin air are also checked of
-each tile that's read from the rack, which is unreadable if it breaks either.
+coat the brush asks for, or that the page passes on each press, drag and tick. So physics that asked
+for nothing would pass them, and so would a button that did nothing. Nor do they cover that the kiln
+follows its curve, or how brushing and firing change the finish, which is whether glaze is drawn as
+powder or as glass. They take the formula for a melting point, the recipes and the layout as given.
+The browser, its driver and the compiler are trusted, and Stet's proofs about pages and GPUs are
+still experimental.
+
+Two things are **checked at run time**. Each cell stores its melting point, which is checked against
+its glaze as the cell is made. A tile that's turned or kept is checked for glaze in thin air. One
+that's read from the rack gets both checks, and is unreadable if it fails either.
 
 The rest is **only tested**, including these rules.
 
 - **Rounding doesn't add up over a firing.** Wherever there's a tenth of a coat or more, a reading is
   within two points of what mixing the brushed glaze could give, apart from what crystals take and
   give back. That's tried on plain and carved tiles, with and without zinc. One tick's proved bound
-  is too loose to promise it.
+  is too loose to promise it. A thinner trace, as at the rim of a fired stroke, can read tens of
+  points off.
 - **Each stroke is one coat.** A slow or wobbly one is as thick as a straight one, and keeps its
   bristle marks. It's heavier only by its extra width.
 - **Undo and then Redo give back the same tile,** with every ingredient where it was, and Undo
